@@ -1,0 +1,2 @@
+# swaths
+Resamples a scanning satellite's passes onto a polar grid, for a caller in Rust.

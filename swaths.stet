@@ -1,0 +1,1 @@
+// Resamples a scanning satellite's passes onto a polar grid.
