@@ -1,0 +1,93 @@
+// The caller's grid, and how a footprint weighs on its cells.
+
+import ./footprint { Footprint }
+import ./projection { Length, Projection }
+
+// Square cells on a polar map, numbered row after row from the top left.
+pub data Grid {
+  projection: Projection,
+  // The outer corner of the top left cell, in meters from the pole.
+  left: F64 where it.is_finite(),
+  top: F64 where it.is_finite(),
+  cell_size: Length,
+  columns: Size where it >= 1,
+  rows: Size where it >= 1,
+} where columns <= (1 << 48) / rows, "the grid has too many cells"
+
+pub fn Grid.cell_count(self) -> Size { @columns * @rows }
+
+// The cells from `left` and `top`, up to but not including `right` and `bottom`.
+pub data Window { left: Size, top: Size, right: Size, bottom: Size }
+
+pub fn Grid.window(self) -> Window { Window { left: 0, top: 0, right: @columns, bottom: @rows } }
+
+pub fn Window.is_empty(self) -> Bool { @left >= @right or @top >= @bottom }
+
+// The smallest window that holds both.
+pub fn Window.union(self, other: Window) -> Window {
+  if other.is_empty() { return self }
+  if @is_empty() { return other }
+  Window {
+    left: min(@left, other.left),
+    top: min(@top, other.top),
+    right: max(@right, other.right),
+    bottom: max(@bottom, other.bottom),
+  }
+}
+
+// A footprint is blurred by a circle of this radius, in cells. It's over half a cell's diagonal, so
+// a pixel that's much smaller than a cell still reaches the center of the one that it's in.
+const blur = 0.75
+
+// A blurred footprint, measured in cells, with the center of the top left cell at (0, 0).
+pub type Ellipse {
+  column: F64,
+  row: F64,
+  half_width: F64,
+  half_height: F64,
+  // The rim is where a x² + b x y + c y² is 1.
+  a: F64,
+  b: F64,
+  c: F64,
+}
+
+pub inline fn Grid.ellipse(self, footprint: Footprint) -> Ellipse {
+  per_meter = 1.0 / @cell_size
+  (across_x, across_y) = (footprint.across.x * per_meter, -footprint.across.y * per_meter)
+  (along_x, along_y) = (footprint.along.x * per_meter, -footprint.along.y * per_meter)
+
+  // The ellipse's matrix. Its inverse has a, b and c.
+  xx = across_x * across_x + along_x * along_x + blur * blur
+  yy = across_y * across_y + along_y * along_y + blur * blur
+  xy = across_x * across_y + along_x * along_y
+  inverse = 1.0 / (xx * yy - xy * xy)
+
+  Ellipse {
+    column: (footprint.center.x - @left) * per_meter - 0.5,
+    row: (@top - footprint.center.y) * per_meter - 0.5,
+    half_width: xx.sqrt(),
+    half_height: yy.sqrt(),
+    a: yy * inverse,
+    b: -2.0 * xy * inverse,
+    c: xx * inverse,
+  }
+}
+
+// The part of `limits` that holds every cell whose center is inside the ellipse.
+pub inline fn Ellipse.window(self, limits: Window) -> Window {
+  Window {
+    left: (@column - @half_width + 1.0).to_int_clamped(limits.left, limits.right),
+    right: (@column + @half_width + 1.0).to_int_clamped(limits.left, limits.right),
+    top: (@row - @half_height + 1.0).to_int_clamped(limits.top, limits.bottom),
+    bottom: (@row + @half_height + 1.0).to_int_clamped(limits.top, limits.bottom),
+  }
+}
+
+// The pixel's weight in a cell: 1 at the ellipse's center, and 0 from its rim outward. The bell is
+// close to the usual Gaussian that falls to 1%, but it has no step at the rim and needs no `exp`.
+pub inline fn Ellipse.weight(self, row: Size, column: Size) -> F64 {
+  x = F64(column) - @column
+  y = F64(row) - @row
+  depth = 1.0 - (@a * x * x + @b * x * y + @c * y * y)
+  if depth > 0.0 { (depth * depth) * (depth * depth) } else { 0.0 }
+}
