@@ -1,0 +1,132 @@
+// Checks the tiled resampler against a slow, plain one that tries every pixel in every cell. They
+// share only the projection, which is tested against published examples.
+
+import ./grid { Grid }
+import ./resample { resample }
+import ./samples { Sample, bow_tie, polar_grid }
+
+data Vector { x: F64, y: F64 }
+
+fn minus(a: Vector, b: Vector) -> Vector { Vector { x: a.x - b.x, y: a.y - b.y } }
+fn cross(a: Vector, b: Vector) -> F64 { a.x * b.y - a.y * b.x }
+fn length(a: Vector) -> F64 { a.x.hypot(a.y) }
+
+fn place(sample: Sample, grid: Grid, row: Int, column: Int) -> Vector? {
+  if not (0 <= column < sample.scanner.columns) { return none }
+  at = row * sample.scanner.columns + column
+  point = try grid.projection.locate(F64(try sample.latitudes.get(at)), F64(sample.longitudes[at]))
+  Vector { x: F64(F32(point.x)), y: F64(F32(point.y)) }
+}
+
+// The mean step to the pixel's real neighbors, in one direction and its opposite.
+fn spacing(sample: Sample, grid: Grid, row: Int, column: Int, down: Int, right: Int) -> Vector? {
+  here = try place(sample, grid, row, column)
+  height = sample.scanner.rows_per_scan
+  var steps = List<Vector>()
+  for sign in [-1, 1] {
+    there = place(sample, grid, row + sign * down, column + sign * right) else continue
+    is_same_scan = height == 1 or (row + sign * down) / height == row / height
+    if is_same_scan and length(minus(there, here)) < sample.scanner.max_spacing {
+      steps.push(if sign == 1 { minus(there, here) } else { minus(here, there) })
+    }
+  }
+
+  if steps.is_empty() { return none }
+  Vector { x: steps.sum(s => s.x) / F64(steps.size), y: steps.sum(s => s.y) / F64(steps.size) }
+}
+
+data Spot { pixel: Size, center: Vector, across: Vector, along: Vector }
+
+fn spot_of(sample: Sample, grid: Grid, pixel: Size) -> Spot? {
+  if not sample.brightness.any(layer => layer[pixel].is_finite()) { return none }
+  if not (0.0 <= sample.angles[pixel] <= 90.0) { return none }
+  (row, column) = (pixel / sample.scanner.columns, pixel % sample.scanner.columns)
+  Spot {
+    pixel,
+    center: try place(sample, grid, row, column),
+    across: try spacing(sample, grid, row, column, 0, 1),
+    along: try spacing(sample, grid, row, column, 1, 0),
+  }
+}
+
+// Works in meters and by cross products, where the real code inverts a matrix in cells.
+fn weight(spot: Spot, grid: Grid, cell: Size) -> F64 {
+  x = grid.left + (F64(cell % grid.columns) + 0.5) * grid.cell_size
+  y = grid.top - (F64(cell / grid.columns) + 0.5) * grid.cell_size
+  offset = minus(Vector { x, y }, spot.center)
+  blur = 0.75 * grid.cell_size
+  (u, v) = (spot.across, spot.along)
+  distance = cross(offset, u).powi(2) + cross(offset, v).powi(2) + (blur * length(offset)).powi(2)
+  rim = cross(u, v).powi(2) + (blur * length(u)).powi(2) + (blur * length(v)).powi(2) + blur.powi(4)
+  max(1.0 - distance / rim, 0.0).powi(4)
+}
+
+fn expect_same(sample: Sample, grid: Grid) {
+  spots = List.filled_by(sample.latitudes.size, at => spot_of(sample, grid, at)).filter_map(s => s)
+  coverage = sample.lend(pass => resample(pass, grid))
+  expect coverage.placed_pixels == spots.size
+
+  var found = Map<Int, (Int, Int)>()
+  for which, patch in coverage.patches {
+    for at, hit in patch.hits { found[hit.cell] = (which, at) }
+  }
+
+  for cell in 0..grid.cell_count() {
+    reaching =
+      spots.map(spot => (spot.pixel, weight(spot, grid, cell))).filter(pair => pair.1 > 0.0)
+    expect found.has(cell) == not reaching.is_empty()
+    (which, at) = found.get(cell) else continue
+
+    hit = coverage.patches[which].hits[at]
+    heaviest = reaching.first_where(pair => pair.0 == hit.pixel) else panic("it doesn't reach")
+    expect reaching.all(pair => pair.1 <= heaviest.1 + 1e-9)
+    expect F64(hit.angle) == (F64(sample.angles[hit.pixel]) * 100.0).round()
+
+    for layer, readings in sample.brightness {
+      value = coverage.patches[which].brightness[layer][at]
+      known = reaching.filter(pair => readings[pair.0].is_finite())
+      expect value.is_nan() == known.is_empty()
+      if known.is_empty() { continue }
+
+      mean = known.sum(pair => pair.1 * F64(readings[pair.0])) / known.sum(pair => pair.1)
+      expect F64(value).is_near(mean, 1e-4)
+      expect known.any(pair => readings[pair.0] <= value)
+        and known.any(pair => readings[pair.0] >= value)
+    }
+  }
+}
+
+type Damage = no_position | shifted(i8) | no_reading(Bool) | no_readings | no_angle
+type Extent = Size where 2 <= it <= 20
+type ScanHeight = Size where 1 <= it <= 5
+
+test "it agrees with the plain version" (
+  columns: Extent,
+  rows: Extent,
+  rows_per_scan: ScanHeight,
+  heading: u8,
+  coarseness: u8,
+  shift: i8,
+  damages: List<(u16, Damage)>,
+) {
+  var sample = bow_tie(columns, rows, rows_per_scan, F64(heading) * 1.4)
+  for (number, damage) in damages {
+    at = Int(number) % sample.latitudes.size
+    match damage {
+      :no_position => sample.latitudes[at] = -999.0
+      :shifted(amount) => sample.latitudes[at] -= F32(amount) / 1000.0
+      :no_reading(is_first) => sample.brightness[Int(is_first)][at] = F32.nan()
+      :no_readings => {
+        for edit layer in sample.brightness { layer[at] = F32.nan() }
+      }
+      :no_angle => sample.angles[at] = F32.nan()
+    }
+  }
+
+  centered = polar_grid(18, 301.7 + 20.0 * F64(coarseness))
+  expect_same(sample, Grid { ..centered, rows: 13, left: centered.left + 97.3 * F64(shift) })
+}
+
+test "it agrees on a pass of several blocks and a grid of several tiles" {
+  expect_same(bow_tie(35, 36, 10, 52.0), polar_grid(30, 1900.0))
+}
