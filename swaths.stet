@@ -1,3 +1,104 @@
 // Resamples a scanning satellite's passes onto a polar grid.
 
-import ./src/projection
+import ./src/composite { Composite }
+import ./src/grid { Grid }
+import ./src/pass { Array, Pass }
+import ./src/resample { resample }
+
+// Why a pass was refused.
+pub type Problem =
+  // A pass with this id was already added.
+  | duplicate_id(Int)
+  // The pass doesn't have the same layers as the mosaic, which has this many of each kind.
+  | wrong_layers(brightness: Size, categories: Size)
+  // The number of latitudes isn't a multiple of the scanner's columns.
+  | partial_row
+  // This array doesn't have one value for each latitude.
+  | wrong_size(Array)
+  // The pass has readings, but not one of them could be placed.
+  | nothing_placed
+
+Problem is Shown {
+  fn text(self) -> Text {
+    match self {
+      :duplicate_id(id) => "pass {id} was already added"
+      :wrong_layers(brightness, categories) =>
+        "the pass must have {brightness} brightness and {categories} category layers"
+      :partial_row => "the number of latitudes isn't a multiple of the scanner's columns"
+      :wrong_size(array) => "the pass doesn't have one value for each latitude in {array}"
+      :nothing_placed => "no pixel has a position, a viewing angle and neighbors within max_spacing"
+    }
+  }
+}
+
+// What adding a pass did.
+pub data Report {
+  // Pixels that had a reading, but no position, no viewing angle or no close neighbors.
+  skipped_pixels: Int,
+  covered_cells: Int,
+  // The covered cells where this pass is the best so far.
+  won_cells: Int,
+}
+
+// A map that's built from passes. Each of its layers has a value for each cell of the grid, row
+// after row from the top left.
+pub type Mosaic { grid: Grid, composite: Composite }
+
+// Makes an empty map. Each pass that's added must have this many layers of each kind.
+export fn Mosaic.new(grid: Grid, brightness_layers: Size, category_layers: Size) -> Mosaic {
+  Mosaic { grid, composite: Composite.new(grid.cell_count(), brightness_layers, category_layers) }
+}
+
+// Spreads the pass over the grid, and gives it each cell that it sees more nearly straight down
+// than the pass that's there. A tie goes to the newer pass, and then to the higher id. If the pass
+// is refused, the map is left as it was.
+export fn Mosaic.add(edit self, pass: Pass) -> Report fails Problem {
+  if @refusal(pass) is some(problem) { fail problem }
+
+  // This is most likely a mistake in units, which would otherwise just leave the map blank.
+  coverage = resample(pass, @grid)
+  if coverage.placed_pixels == 0 and coverage.skipped_pixels > 0 { fail :nothing_placed }
+
+  Report {
+    skipped_pixels: coverage.skipped_pixels,
+    covered_cells: coverage.patches.sum(patch => patch.hits.size),
+    won_cells: @composite.overlay(pass, coverage.patches),
+  }
+}
+
+fn Mosaic.refusal(self, pass: Pass) -> Problem? {
+  (brightness, categories) = (@composite.brightness_layers(), @composite.category_layers())
+  if @composite.has_pass(pass.id) { return :duplicate_id(pass.id) }
+  if pass.brightness.size != brightness or pass.categories.size != categories {
+    return :wrong_layers(brightness, categories)
+  }
+
+  if pass.latitudes.size % pass.scanner.columns != 0 { return :partial_row }
+  :wrong_size(try pass.mismatched_array())
+}
+
+// The id of the pass that supplied each cell, or none where the cell is empty.
+export fn Mosaic.sources(self) -> List<Int?> {
+  List.filled_by(@composite.cell_count(), cell => @composite.look(cell)?.id)
+}
+
+// How far from the zenith each cell's pass was, in degrees, or NaN where the cell is empty.
+export fn Mosaic.view_angles(self) -> List<F32> {
+  List.filled_by(@composite.cell_count(), cell => {
+    if @composite.look(cell) is some(look) { F32(look.angle) / 100.0 } else { F32.nan() }
+  })
+}
+
+// A layer's weighted means. NaN where the cell is empty, or its pass had no reading in this layer.
+export fn Mosaic.brightness(self, layer: Size) -> List<F32> {
+  require layer < @composite.brightness_layers(), "there's no such layer of brightness"
+
+  List.filled_by(@composite.cell_count(), cell => @composite.brightness_at(layer, cell))
+}
+
+// A layer's value at the pixel that weighs most in each cell, or none where the cell is empty.
+export fn Mosaic.categories(self, layer: Size) -> List<u8?> {
+  require layer < @composite.category_layers(), "there's no such layer of categories"
+
+  List.filled_by(@composite.cell_count(), cell => @composite.category_at(layer, cell))
+}

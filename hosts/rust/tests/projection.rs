@@ -5,7 +5,7 @@ fn antarctic(true_scale: f64) -> Projection {
         method: Method::Stereographic(true_scale),
         pole: Pole::South,
         central_longitude: 70.0,
-        ellipsoid: WGS84.clone(),
+        ellipsoid: *WGS84,
     }
 }
 

@@ -1,0 +1,112 @@
+import ./src/samples { Sample, bow_tie, polar_grid }
+
+const small_grid = polar_grid(24, 1500.0)
+
+fn mosaic_of(samples: [Sample]) -> Mosaic {
+  var mosaic = Mosaic.new(small_grid, 2, 1)
+  for sample in samples { _ = sample.lend(pass => mosaic.add(pass)) }
+  mosaic
+}
+
+// All that a caller can read. Floats are given as bits, so that NaN equals NaN.
+fn Mosaic.cells(self) -> List<(Int?, u32, u32, u32, u8?)> {
+  (sources, angles, flags) = (@sources(), @view_angles(), @categories(0))
+  (first, second) = (@brightness(0), @brightness(1))
+  List.filled_by(sources.size, at => {
+    (sources[at], angles[at].bits(), first[at].bits(), second[at].bits(), flags[at])
+  })
+}
+
+test "a new map is empty" {
+  mosaic = mosaic_of([])
+  expect mosaic.sources() == List<Int?>.filled(576, none)
+  expect mosaic.categories(0) == List<u8?>.filled(576, none)
+  expect mosaic.brightness(1).all(x => x.is_nan()) and mosaic.view_angles().all(x => x.is_nan())
+}
+
+test "crossing passes each keep the ground under their own track" {
+  mosaic = mosaic_of([
+    Sample { ..bow_tie(21, 20, 10, 0.0), id: 1 },
+    Sample { ..bow_tie(21, 20, 10, 90.0), id: 2 },
+  ])
+
+  sources = mosaic.sources()
+  expect sources[5 * 24 + 12] == 1 and sources[12 * 24 + 5] == 2 and sources[0] is none
+}
+
+// Few headings and times, so that there are many ties.
+type Few = Int where 0 <= it <= 3
+
+test "each cell is what the best pass gives alone, in any order" (
+  plans: [(Few, Few); 4],
+  turn: Few,
+) {
+  samples = List.filled_by(4, id => Sample {
+    ..bow_tie(11, 12 + 2 * id, 4, F64(plans[id].0) * 50.0),
+    id,
+    time: Moment.from_seconds(plans[id].1),
+  })
+
+  alone = samples.map(sample => mosaic_of([sample]))
+  angles = alone.map(mosaic => mosaic.view_angles())
+  cells = alone.map(mosaic => mosaic.cells())
+  together = mosaic_of(samples[turn..] + samples[..turn].reversed()).cells()
+  for at, cell in together {
+    covering = [0, 1, 2, 3].filter(id => not angles[id][at].is_nan())
+    best = covering.min_by(id => (angles[id][at], -plans[id].1, -id))
+    expect cell == cells[best else 0][at] and cell.0 == best
+    expect if cell.4 is some(flag) { samples[best else 0].flags.has(flag) } else { best is none }
+  }
+}
+
+test "a slanted pass fills a hole in a straighter one" {
+  var straight = Sample { ..bow_tie(21, 20, 10, 0.0), id: 1 }
+  for edit layer in straight.brightness { layer[105..315].fill(F32.nan()) }
+  var slanted = Sample { ..bow_tie(21, 20, 10, 0.0), id: 2 }
+  slanted.angles.fill(70.0)
+
+  sources = mosaic_of([straight, slanted]).sources()
+  expect sources[12 * 24 + 12] == 2 and sources[6 * 24 + 12] == 1
+}
+
+test "the report counts what was skipped, covered and won" {
+  var sample = bow_tie(21, 20, 10, 0.0)
+  sample.longitudes[94] = -999.0
+  var mosaic = mosaic_of([])
+  first = sample.lend(pass => mosaic.add(pass))
+  filled = mosaic.sources().count(source => source is not none)
+  expect first == Report { skipped_pixels: 1, covered_cells: filled, won_cells: filled }
+  expect sample.lend(pass => mosaic.add(Pass { ..pass, id: -1 }))
+    == Report { ..first, won_cells: 0 }
+}
+
+test "a pass that's empty or misses the grid is accepted" {
+  var mosaic = Mosaic.new(Grid { ..small_grid, left: 100_000.0 }, 2, 1)
+  report = bow_tie(5, each(0, 4), 2, 0.0).lend(pass => mosaic.add(pass))
+  expect report == Report { skipped_pixels: 0, covered_cells: 0, won_cells: 0 }
+  expect mosaic.cells() == mosaic_of([]).cells()
+}
+
+test "a map may have categories alone" {
+  var mosaic = Mosaic.new(small_grid, 0, 1)
+  _ = bow_tie(5, 4, 2, 0.0).lend(pass => mosaic.add(Pass { ..pass, brightness: [] }))
+  expect mosaic.categories(0)[12 * 24 + 12] is not none
+}
+
+test "a refused pass changes nothing, and can be sent again" {
+  var mosaic = mosaic_of([bow_tie(5, 4, 2, 0.0)])
+  before = mosaic.cells()
+  good = Sample { ..bow_tie(9, 8, 2, 45.0), id: 1 }
+  var in_kilometers = copy good
+  in_kilometers.scanner.max_spacing = 6.0
+
+  expect in_kilometers.lend(pass => mosaic.add(pass)) fails :nothing_placed
+  good.lend(pass => {
+    expect mosaic.add(Pass { ..pass, id: 0 }) fails :duplicate_id(0)
+    expect mosaic.add(Pass { ..pass, categories: [] }) fails :wrong_layers(2, 1)
+    expect mosaic.add(Pass { ..pass, latitudes: pass.latitudes[1..] }) fails :partial_row
+    expect mosaic.add(Pass { ..pass, longitudes: [] }) fails :wrong_size(:longitudes)
+    expect mosaic.cells() == before
+    expect mosaic.add(pass).won_cells > 0
+  })
+}
