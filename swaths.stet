@@ -25,7 +25,7 @@ Problem is Shown {
       :wrong_layers(brightness, categories) =>
         "the pass must have {brightness} brightness and {categories} category layers"
       :partial_row => "the number of latitudes isn't a multiple of the scanner's columns"
-      :wrong_size(array) => "the pass doesn't have one value for each latitude in {array}"
+      :wrong_size(array) => "{array} must have one value for each latitude"
       :nothing_placed => "no pixel has a position, a viewing angle and neighbors within max_spacing"
     }
   }

@@ -51,6 +51,17 @@ pub data Pass {
 // One of a pass's arrays.
 pub type Array = longitudes | zenith_angles | brightness(Size) | categories(Size)
 
+pub Array is Shown {
+  fn text(self) -> Text {
+    match self {
+      :longitudes => "the longitudes"
+      :zenith_angles => "the zenith angles"
+      :brightness(layer) => "brightness layer {layer}"
+      :categories(layer) => "category layer {layer}"
+    }
+  }
+}
+
 // Returns an array that doesn't have one value for each latitude, if there is one.
 pub fn Pass.mismatched_array(self) -> Array? {
   pixels = @latitudes.size

@@ -1,0 +1,129 @@
+use ice_map::arctic_grid;
+use ice_map::satellite::{degrees_off_track, receive, CLOUD, ICE, WATER};
+use stet_swaths::borrowed::{mosaic_add, PassRef, ViewRef};
+use stet_swaths::{stet, Array, Grid, Mosaic, Pass, Problem, Sweep, View};
+
+fn mosaic_of(grid: &Grid, passes: &[Pass]) -> Mosaic {
+    let mut mosaic = Mosaic::new(grid, 1, 1).unwrap();
+    for pass in passes {
+        assert_eq!(mosaic.add(pass).unwrap().skipped_pixels, 0);
+    }
+    mosaic
+}
+
+/// All that a caller can read. Floats are given as bits, so that NaN equals NaN.
+fn contents(mosaic: &Mosaic) -> impl PartialEq {
+    let bits = |layer: Vec<f32>| layer.into_iter().map(f32::to_bits).collect::<Vec<_>>();
+    let floats = (bits(mosaic.brightness(0).unwrap()), bits(mosaic.view_angles().unwrap()));
+    (mosaic.sources().unwrap(), mosaic.categories(0).unwrap(), floats)
+}
+
+fn cell_at(grid: &Grid, latitude: f64, longitude: f64) -> usize {
+    let point = grid.projection.locate(latitude, longitude).unwrap().unwrap();
+    let column = ((point.x - grid.left) / grid.cell_size) as usize;
+    ((grid.top - point.y) / grid.cell_size) as usize * grid.columns + column
+}
+
+/// The answer comes from the orbits alone. A swath reaches 10.48° to each side of its track.
+#[test]
+fn each_place_goes_to_the_pass_whose_track_is_nearest() {
+    let orbits = [0, 3, 4];
+    let grid = arctic_grid(1400);
+    let sources = mosaic_of(&grid, &orbits.map(|orbit| receive(orbit, 401))).sources().unwrap();
+    let (mut filled, mut empty) = (0, 0);
+    for (ring, spoke) in (0..200).flat_map(|ring| (0..360).map(move |spoke| (ring, spoke))) {
+        let (latitude, longitude) = (70.0 + f64::from(ring) / 10.0, f64::from(spoke));
+        let mut tracks = orbits.map(|orbit| (degrees_off_track(orbit, latitude, longitude), orbit));
+        tracks.sort_by(|a, b| a.0.total_cmp(&b.0));
+        let [(nearest, orbit), (second, _), _] = tracks;
+        let source = sources[cell_at(&grid, latitude, longitude)];
+        if nearest > 10.7 {
+            assert_eq!(source, None, "at {latitude}, {longitude}");
+            empty += 1;
+        } else if nearest < 10.45 {
+            assert!(source.is_some(), "a hole at {latitude}, {longitude}");
+            if second - nearest > 0.2 {
+                assert_eq!(source, Some(orbit.into()), "at {latitude}, {longitude}");
+                filled += 1;
+            }
+        }
+    }
+    assert!(filled > 50_000 && empty > 1_000);
+}
+
+#[test]
+fn the_layers_agree_on_which_cells_are_empty_and_invent_no_category() {
+    let mosaic = mosaic_of(&arctic_grid(500), &[receive(0, 201), receive(5, 201)]);
+    let (kelvin, categories) = (mosaic.brightness(0).unwrap(), mosaic.categories(0).unwrap());
+    for (cell, source) in mosaic.sources().unwrap().into_iter().enumerate() {
+        match (source, categories[cell]) {
+            (None, None) => assert!(kelvin[cell].is_nan()),
+            (Some(0 | 5), Some(WATER | ICE | CLOUD)) => {
+                assert!((228.0..290.0).contains(&kelvin[cell]))
+            }
+            other => panic!("cell {cell} has {other:?}"),
+        }
+    }
+}
+
+#[test]
+fn a_repeat_of_the_same_track_goes_to_the_newer_pass() {
+    let older = receive(1, 101);
+    let newer = Pass { id: 0, time: receive(2, 101).time, ..older.clone() };
+    let mosaic = mosaic_of(&arctic_grid(200), &[newer, older]);
+    assert_eq!(mosaic.sources().unwrap().into_iter().flatten().max(), Some(0));
+}
+
+#[test]
+fn threads_that_share_a_mosaic_get_the_same_map_in_any_order() {
+    let grid = arctic_grid(300);
+    let passes: Vec<Pass> = (0..6).map(|orbit| receive(orbit, 151)).collect();
+    let shared = std::sync::Mutex::new(mosaic_of(&grid, &[]));
+    std::thread::scope(|scope| {
+        for pass in passes.iter().rev() {
+            scope.spawn(|| shared.lock().unwrap().add(pass).unwrap());
+        }
+    });
+    assert!(contents(&shared.into_inner().unwrap()) == contents(&mosaic_of(&grid, &passes)));
+}
+
+#[test]
+fn arrays_can_be_lent() {
+    let (grid, pass) = (arctic_grid(100), receive(0, 101));
+    let View::Sweep(sweep) = pass.view else { unreachable!() };
+    let lent = PassRef {
+        id: pass.id,
+        time: pass.time,
+        scanner: pass.scanner,
+        view: ViewRef::Sweep(sweep),
+        latitudes: &pass.latitudes,
+        longitudes: &pass.longitudes,
+        brightness: &[&pass.brightness[0]],
+        categories: &[&pass.categories[0]],
+    };
+    let mut mosaic = mosaic_of(&grid, &[]);
+    mosaic_add(&mut mosaic, &lent).unwrap();
+    assert!(contents(&mosaic) == contents(&mosaic_of(&grid, &[pass])));
+}
+
+#[test]
+fn mistakes_are_errors_that_leave_the_map_as_it_was() {
+    let grid = arctic_grid(100);
+    assert!(Mosaic::new(&Grid { cell_size: f64::NAN, ..grid.clone() }, 1, 1).is_err());
+    assert!(Mosaic::new(&Grid { rows: 0, ..grid.clone() }, 1, 1).is_err());
+    assert!(Mosaic::new(&Grid { rows: 1 << 40, columns: 1 << 40, ..grid.clone() }, 1, 1).is_err());
+
+    let mut mosaic = mosaic_of(&grid, &[receive(0, 101)]);
+    let before = contents(&mosaic);
+    let mut short = receive(1, 101);
+    short.categories[0].pop();
+    let Err(stet::Error::Failed(problem)) = mosaic.add(&short) else { panic!("it wasn't refused") };
+    assert_eq!(problem, Problem::WrongSize(Array::Categories(0)));
+    assert_eq!(problem.to_string(), "category layer 0 must have one value for each latitude");
+
+    let view = View::Sweep(Sweep { altitude: 705_000.0, half_angle: 70.0 });
+    let error = mosaic.add(&Pass { view, ..receive(1, 101) }).unwrap_err();
+    assert!(error.to_string().contains("the sweep must stay within the horizon"));
+    assert!(mosaic.brightness(1).is_err() && mosaic.categories(1).is_err());
+    assert!(contents(&mosaic) == before);
+}
