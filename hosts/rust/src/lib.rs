@@ -1,5 +1,6 @@
 //! A small ground station. It has no antenna, so its passes are simulated.
 
+pub mod picture;
 pub mod satellite;
 
 use stet_swaths::{Grid, Method, Pole, Projection, WGS84};

@@ -1,0 +1,47 @@
+//! The batch job: receives passes one at a time, adds each to a map, and saves a picture of it.
+
+use ice_map::{arctic_grid, picture, satellite};
+use std::{error::Error, process::ExitCode, time::Instant};
+use stet_swaths::Mosaic;
+
+const USAGE: &str = "usage: ice_map OUT.ppm [PASSES PIXELS_PER_ROW CELLS_PER_SIDE]";
+
+fn run(args: &[String]) -> Result<(), Box<dyn Error>> {
+    let (path, passes, columns, side) = match args {
+        [path] => (path, 5, 1354, 1000),
+        [path, passes, columns, side] => (path, passes.parse()?, columns.parse()?, side.parse()?),
+        _ => return Err(USAGE.into()),
+    };
+    if columns < 101 {
+        return Err("the simulated scanner needs at least 101 pixels per row".into());
+    }
+
+    let grid = arctic_grid(side);
+    let mut mosaic = Mosaic::new(&grid, 1, 1)?;
+    for orbit in 0..passes {
+        let pass = satellite::receive(orbit, columns);
+        let start = Instant::now();
+        let report = mosaic.add(&pass)?;
+        println!(
+            "pass {orbit}: {} pixels, {} skipped, won {} of {} cells in {:.2?}",
+            pass.latitudes.len(),
+            report.skipped_pixels,
+            report.won_cells,
+            report.covered_cells,
+            start.elapsed(),
+        );
+    }
+
+    let picture = picture::draw(&grid, &mosaic)?;
+    Ok(std::fs::write(path, picture).map_err(|error| format!("can't write {path}: {error}"))?)
+}
+
+fn main() -> ExitCode {
+    match run(&std::env::args().skip(1).collect::<Vec<_>>()) {
+        Ok(()) => ExitCode::SUCCESS,
+        Err(error) => {
+            eprintln!("{error}");
+            ExitCode::FAILURE
+        }
+    }
+}
