@@ -1,13 +1,22 @@
 // Keeps, for each cell, the best look that any pass has had at it, and what that pass saw.
 
 import ./pass { Angle, Pass }
-import ./resample { Patch }
+import ./resample { Hit, Patch }
 
 // One pass's look at one cell.
 pub data Look { id: Int, time: Moment, angle: Angle }
 
-// The id settles a full tie, so that the order in which passes arrive never matters.
+// The rule for overlaps: straighter first, and then newer. The id settles a full tie, so that the
+// order in which passes arrive never matters.
+pub spec fn Look.is_as_good_as(self, other: Look) -> Bool {
+  @angle < other.angle
+    or (@angle == other.angle and @time > other.time)
+    or (@angle == other.angle and @time == other.time and @id >= other.id)
+}
+
 fn Look.beats(self, other: Look) -> Bool {
+  claim result == not other.is_as_good_as(self)
+
   if @angle != other.angle { return @angle < other.angle }
   if @time != other.time { return @time > other.time }
   @id > other.id
@@ -25,8 +34,30 @@ pub type Composite {
   brightness: List<List<F32>>,
   categories: List<List<u8>>,
 }
+  claim every layer in @brightness { layer.size == @holders.size }
+  claim every layer in @categories { layer.size == @holders.size }
+  claim every found in @holders {
+    if found is some(holder) { holder.pass < @stamps.size }
+  }
+
+  // An empty cell has no brightness.
+  claim every layer in @brightness {
+    every cell in 0..@holders.size {
+      if @holders[cell] is none { layer[cell].is_nan() }
+    }
+  }
+
+  // An id names exactly one pass.
+  claim every i in 0..@stamps.size {
+    every j in 0..i { @stamps[i].id != @stamps[j].id }
+  }
 
 pub fn Composite.new(cells: Size, brightness_layers: Size, category_layers: Size) -> Composite {
+  claim result.cell_count() == cells
+  claim result.brightness_layers() == brightness_layers
+    and result.category_layers() == category_layers
+  claim every cell in 0..cells { result.look(cell) is none }
+
   Composite {
     stamps: [],
     holders: List<Holder?>.filled(cells, none),
@@ -42,6 +73,10 @@ pub fn Composite.has_pass(self, id: Int) -> Bool { @stamps.any(stamp => stamp.id
 
 // The look that won the cell, or none if it's empty.
 pub fn Composite.look(self, cell: Size) -> Look? {
+  require cell < @cell_count()
+
+  claim never panics
+
   holder = try @holders[cell]
   stamp = @stamps[Int(holder.pass)]
   Look { id: stamp.id, time: stamp.time, angle: holder.angle }
@@ -54,23 +89,117 @@ pub fn Composite.category_at(self, layer: Size, cell: Size) -> u8? {
   if @holders[cell] is none { none } else { @categories[layer][cell] }
 }
 
+// Whether the cell is held by a look that's at least as good as this one.
+pub spec fn Composite.matches_or_beats(self, cell: Int, look: Look) -> Bool {
+  0 <= cell < @cell_count() and @look(cell) is some(held) and held.is_as_good_as(look)
+}
+
+pub spec fn Composite.has_shape_of(self, other: Composite) -> Bool {
+  @cell_count() == other.cell_count()
+    and @brightness_layers() == other.brightness_layers()
+    and @category_layers() == other.category_layers()
+}
+
+// Whether the cell is the same in both, in its look and in every layer.
+pub spec fn Composite.keeps(self, before: Composite, cell: Int) -> Bool {
+  0 <= cell < @cell_count()
+    and @has_shape_of(before)
+    and @look(cell) == before.look(cell)
+    and (every layer in 0..@brightness_layers() {
+      identical(@brightness_at(layer, cell), before.brightness_at(layer, cell))
+    })
+    and (every layer in 0..@category_layers() {
+      @category_at(layer, cell) == before.category_at(layer, cell)
+    })
+}
+
+// Whether the cell names the pass, and has everything from the patch's hit at this position. Its
+// categories are then those of one of the pass's pixels.
+pub spec fn Composite.shows_hit(self, cell: Int, pass: Pass, patch: Patch, at: Int) -> Bool {
+  0 <= cell < @cell_count()
+    and patch.hits.get(at) is some(hit)
+    and hit.cell == cell
+    and @look(cell) == look_of(pass, hit)
+    and (every layer in 0..@brightness_layers() {
+      patch.brightness.get(layer)?.get(at) is some(value)
+        and identical(@brightness_at(layer, cell), value)
+    })
+    and (every layer in 0..@category_layers() {
+      pass.categories.get(layer)?.get(hit.pixel) is some(value)
+        and @category_at(layer, cell) == value
+    })
+}
+
+pub spec fn look_of(pass: Pass, hit: Hit) -> Look {
+  Look { id: pass.id, time: pass.time, angle: hit.angle }
+}
+
+// Whether each cell was either left alone or replaced whole by a hit, and its look is no worse.
+pub spec fn Composite.draws_on(self, before: Composite, pass: Pass, patches: [Patch]) -> Bool {
+  @has_shape_of(before)
+    and (every cell in 0..@cell_count() {
+      if before.look(cell) is some(held) { @matches_or_beats(cell, held) }
+    })
+    and (every cell in 0..@cell_count() {
+      @keeps(before, cell) or any patch in patches {
+        any at in 0..patch.hits.size { @shows_hit(cell, pass, patch, at) }
+      }
+    })
+}
+
+// Whether no cell ended up with a worse look than the pass offered it.
+pub spec fn Composite.misses_nothing(self, pass: Pass, patches: [Patch]) -> Bool {
+  every patch in patches {
+    every hit in patch.hits { @matches_or_beats(hit.cell, look_of(pass, hit)) }
+  }
+}
+
 // Gives the pass each cell of its patches where it has the best look so far. Returns how many.
 pub fn Composite.overlay(edit self, pass: Pass, patches: [Patch]) -> Int {
-  newest = u32(@stamps.size)
+  require not @has_pass(pass.id)
+
+  claim @draws_on(old self, pass, patches)
+  claim @misses_nothing(pass, patches)
+  claim every id: Int { @has_pass(id) == (id == pass.id or (old self).has_pass(id)) }
+
   @stamps.push(Stamp { id: pass.id, time: pass.time })
 
   var won = 0
-  for patch in patches {
-    for at, hit in patch.hits {
-      offered = Look { id: pass.id, time: pass.time, angle: hit.angle }
-      if @look(hit.cell) is some(held) and not offered.beats(held) { continue }
+  for which, patch in patches {
+    invariant @stamps == old @stamps + [Stamp { id: pass.id, time: pass.time }]
+    invariant @draws_on(old self, pass, patches)
+    invariant @misses_nothing(pass, patches[..which])
 
-      @holders[hit.cell] = Holder { pass: newest, angle: hit.angle }
-      for layer, edit values in @brightness { values[hit.cell] = patch.brightness[layer][at] }
-      for layer, edit values in @categories { values[hit.cell] = pass.categories[layer][hit.pixel] }
-      won += 1
+    for at in 0..patch.hits.size {
+      invariant @stamps == old @stamps + [Stamp { id: pass.id, time: pass.time }]
+      invariant @draws_on(old self, pass, patches)
+      invariant @misses_nothing(pass, patches[..which])
+      invariant every hit in patch.hits[..at] { @matches_or_beats(hit.cell, look_of(pass, hit)) }
+
+      if @offer_hit(pass, patch, at) { won += 1 }
     }
   }
 
   won
+}
+
+// Returns whether the hit won its cell. The pass is the one that was stamped last.
+fn Composite.offer_hit(edit self, pass: Pass, patch: Patch, at: Size) -> Bool {
+  proved require at < patch.hits.size
+  proved require @stamps.last() == Stamp { id: pass.id, time: pass.time }
+
+  spec target = patch.hits[at].cell
+  claim @stamps == old @stamps and @has_shape_of(old self)
+  claim result == not (old self).matches_or_beats(target, look_of(pass, patch.hits[at]))
+  claim if result { @shows_hit(target, pass, patch, at) } else { identical(self, old self) }
+  claim every cell in 0..@cell_count() { cell == target or @keeps(old self, cell) }
+
+  hit = patch.hits[at]
+  offered = Look { id: pass.id, time: pass.time, angle: hit.angle }
+  if @look(hit.cell) is some(held) and not offered.beats(held) { return false }
+
+  @holders[hit.cell] = Holder { pass: u32(@stamps.size - 1), angle: hit.angle }
+  for layer, edit values in @brightness { values[hit.cell] = patch.brightness[layer][at] }
+  for layer, edit values in @categories { values[hit.cell] = pass.categories[layer][hit.pixel] }
+  true
 }

@@ -1,4 +1,3 @@
-import ./resample { Hit }
 import ./samples { Sample, bow_tie }
 
 // Offers a pass that covers only cell 1, with its id as its brightness and its category.
