@@ -46,6 +46,9 @@ pub type Mosaic { grid: Grid, composite: Composite }
 
 // Makes an empty map. Each pass that's added must have this many layers of each kind.
 export fn Mosaic.new(grid: Grid, brightness_layers: Size, category_layers: Size) -> Mosaic {
+  claim result.sources().size == grid.columns * grid.rows
+  claim every source in result.sources() { source is none }
+
   Mosaic { grid, composite: Composite.new(grid.cell_count(), brightness_layers, category_layers) }
 }
 
@@ -53,6 +56,43 @@ export fn Mosaic.new(grid: Grid, brightness_layers: Size, category_layers: Size)
 // than the pass that's there. A tie goes to the newer pass, and then to the higher id. If the pass
 // is refused, the map is left as it was.
 export fn Mosaic.add(edit self, pass: Pass) -> Report fails Problem {
+  spec spread = resample(pass, old @grid)
+
+  // The best look wins each cell, and brings all of its layers with it.
+  claim if succeeds { @composite.draws_on(old @composite, pass, spread.patches) }
+  claim if succeeds { @composite.misses_nothing(pass, spread.patches) }
+
+  // A cell never goes blank, and only ever comes to name this pass.
+  claim if succeeds {
+    every cell in 0..@composite.cell_count() {
+      @sources()[cell] == (old self).sources()[cell] or @sources()[cell] == pass.id
+    }
+  }
+
+  // The id is remembered, so that no later pass can have it too.
+  claim if succeeds { @composite.has_pass(pass.id) }
+  claim every id: Int {
+    if (old @composite).has_pass(id) { @composite.has_pass(id) }
+  }
+
+  // No category is made up. A cell keeps its pass and its value, or gets a value from this pass.
+  claim if succeeds {
+    every layer in 0..@composite.category_layers() {
+      every cell in 0..@composite.cell_count() {
+        (@composite.look(cell) == (old @composite).look(cell)
+            and @composite.category_at(layer, cell) == (old @composite).category_at(layer, cell))
+          or (@composite.look(cell)?.id == pass.id
+            and @composite.category_at(layer, cell) is some(value)
+            and pass.categories[layer].has(value))
+      }
+    }
+  }
+
+  claim fails
+    == ((old self).refusal(pass) is not none
+      or (spread.placed_pixels == 0 and spread.skipped_pixels > 0))
+  claim if fails { identical(self, old self) }
+
   if @refusal(pass) is some(problem) { fail problem }
 
   // This is most likely a mistake in units, which would otherwise just leave the map blank.
@@ -67,6 +107,17 @@ export fn Mosaic.add(edit self, pass: Pass) -> Report fails Problem {
 }
 
 fn Mosaic.refusal(self, pass: Pass) -> Problem? {
+  spec pixels = pass.latitudes.size
+  claim (result is none)
+    == (not @composite.has_pass(pass.id)
+      and pass.brightness.size == @composite.brightness_layers()
+      and pass.categories.size == @composite.category_layers()
+      and pixels % pass.scanner.columns == 0
+      and pass.longitudes.size == pixels
+      and (if pass.view is :zenith_angles(angles) { angles.size == pixels } else { true })
+      and pass.brightness.all(layer => layer.size == pixels)
+      and pass.categories.all(layer => layer.size == pixels))
+
   (brightness, categories) = (@composite.brightness_layers(), @composite.category_layers())
   if @composite.has_pass(pass.id) { return :duplicate_id(pass.id) }
   if pass.brightness.size != brightness or pass.categories.size != categories {
@@ -79,6 +130,9 @@ fn Mosaic.refusal(self, pass: Pass) -> Problem? {
 
 // The id of the pass that supplied each cell, or none where the cell is empty.
 export fn Mosaic.sources(self) -> List<Int?> {
+  claim result.size == @composite.cell_count()
+  claim every cell, source in result { source == @composite.look(cell)?.id }
+
   List.filled_by(@composite.cell_count(), cell => @composite.look(cell)?.id)
 }
 
@@ -93,12 +147,22 @@ export fn Mosaic.view_angles(self) -> List<F32> {
 export fn Mosaic.brightness(self, layer: Size) -> List<F32> {
   require layer < @composite.brightness_layers(), "there's no such layer of brightness"
 
+  claim result.size == @composite.cell_count()
+  claim every cell, value in result { identical(value, @composite.brightness_at(layer, cell)) }
+  claim every cell, value in result {
+    if @composite.look(cell) is none { value.is_nan() }
+  }
+
   List.filled_by(@composite.cell_count(), cell => @composite.brightness_at(layer, cell))
 }
 
 // A layer's value at the pixel that weighs most in each cell, or none where the cell is empty.
 export fn Mosaic.categories(self, layer: Size) -> List<u8?> {
   require layer < @composite.category_layers(), "there's no such layer of categories"
+
+  claim result.size == @composite.cell_count()
+  claim every cell, value in result { value == @composite.category_at(layer, cell) }
+  claim every cell, value in result { (value is none) == (@composite.look(cell) is none) }
 
   List.filled_by(@composite.cell_count(), cell => @composite.category_at(layer, cell))
 }

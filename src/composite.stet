@@ -83,9 +83,19 @@ pub fn Composite.look(self, cell: Size) -> Look? {
 }
 
 // NaN if the cell is empty, or its pass had no reading in this layer.
-pub fn Composite.brightness_at(self, layer: Size, cell: Size) -> F32 { @brightness[layer][cell] }
+pub fn Composite.brightness_at(self, layer: Size, cell: Size) -> F32 {
+  require layer < @brightness_layers(), cell < @cell_count()
+
+  claim never panics
+
+  @brightness[layer][cell]
+}
 
 pub fn Composite.category_at(self, layer: Size, cell: Size) -> u8? {
+  require layer < @category_layers(), cell < @cell_count()
+
+  claim never panics
+
   if @holders[cell] is none { none } else { @categories[layer][cell] }
 }
 
