@@ -1,3 +1,4 @@
+import ./src/projection { Length }
 import ./src/samples { Sample, bow_tie, polar_grid }
 
 const small_grid = polar_grid(24, 1500.0)
@@ -109,4 +110,27 @@ test "a refused pass changes nothing, and can be sent again" {
     expect mosaic.cells() == before
     expect mosaic.add(pass).won_cells > 0
   })
+}
+
+test "any numbers at all give a consistent map, or a refusal" (
+  pixels: [(F32, F32, F32); 12],
+  cell_size: Length,
+  max_spacing: Length,
+) {
+  var sample = bow_tie(4, 6, 3, 0.0)
+  sample.scanner.max_spacing = max_spacing
+  for at, (latitude, longitude, reading) in pixels {
+    sample.latitudes[at] = latitude
+    sample.longitudes[at] = longitude
+    sample.brightness[1][at] = reading
+  }
+
+  var mosaic = Mosaic.new(Grid { ..small_grid, cell_size, left: 0.0, top: 0.0 }, 2, 1)
+  _ = sample.lend(pass => mosaic.add(pass)) catch :nothing_placed {}
+
+  (brightness, categories) = (mosaic.brightness(0), mosaic.categories(0))
+  for cell, source in mosaic.sources() {
+    expect brightness[cell].is_finite() == (source is not none)
+    expect if categories[cell] is some(flag) { sample.flags.has(flag) } else { source is none }
+  }
 }

@@ -65,6 +65,8 @@ pub fn Projector.locate(self, latitude: F64, longitude: F64) -> Point? {
   if not (-90.0 < poleward <= 90.0 and -360.0 <= longitude <= 360.0) { return none }
 
   distance = @distance_from_pole(poleward.to_radians())
+  if not distance.is_finite() { return none }  // It's within centimeters of the opposite pole.
+
   bearing = (longitude - @projection.central_longitude).to_radians()
   Point { x: distance * bearing.sin(), y: -toward_pole * distance * bearing.cos() }
 }

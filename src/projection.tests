@@ -52,6 +52,6 @@ test "the pole is at the center, and the date line has no seam" {
 
 test "fill values and the opposite pole are nowhere" {
   map = arctic(:stereographic(70.0))
-  expect map.locate(each(-999.0, 90.01, -90.0, F64.nan()), 0.0) is none
+  expect map.locate(each(-999.0, 90.01, -90.0, -89.99999999, F64.nan()), 0.0) is none
   expect map.locate(80.0, each(-999.0, F64.infinity(), F64.nan())) is none
 }
