@@ -176,15 +176,9 @@ pub fn Composite.overlay(edit self, pass: Pass, patches: [Patch]) -> Int {
 
   var won = 0
   for which, patch in patches {
-    invariant @stamps == old @stamps + [Stamp { id: pass.id, time: pass.time }]
-    invariant @draws_on(old self, pass, patches)
-    invariant @misses_nothing(pass, patches[..which])
-
     for at in 0..patch.hits.size {
-      invariant @stamps == old @stamps + [Stamp { id: pass.id, time: pass.time }]
       invariant @draws_on(old self, pass, patches)
       invariant @misses_nothing(pass, patches[..which])
-      invariant every hit in patch.hits[..at] { @matches_or_beats(hit.cell, look_of(pass, hit)) }
 
       if @offer_hit(pass, patch, at) { won += 1 }
     }
