@@ -12,3 +12,14 @@
 4. Ice is drawn where it was seen: a pass leaves no holes inside its swath, and paints nothing far from its pixels, even if some positions are corrupt.
 5. A cell's brightness lies between the darkest and the brightest of the pixels that reach it. A missing reading never counts as a number.
 6. A pass that's refused leaves the map as it was.
+
+## Other rules
+- A footprint is an ellipse that reaches to the pixel's neighbors in the same scan, blurred by 0.75 of a cell. So a pass covers about one pixel beyond its outermost centers, and fills in a lone missing pixel if the cells are large enough.
+- A pixel's weight is (1 - r²)⁴, where r is 0 at the ellipse's center and 1 at its rim.
+- A cell's categories and viewing angle are those of the pixel that weighs most there, even on a grid that's much coarser than the pixels. No category value has a special meaning, so clouds don't affect which pass wins.
+- A pixel with no brightness in any layer covers nothing, so a more slanted pass can fill in for it. On a map of categories alone, every pixel counts.
+- A pixel is skipped, and counted in the report, if it has no position, no viewing angle, or no neighbor within `max_spacing` along its row or along its column. `max_spacing` is measured on the map, and not on the ground.
+- Longitudes may run from -360 to 360, and zenith angles from 0 to 90. Anything else is missing.
+- The last scan may be cut short, but the last row may not.
+- A pass that has no readings, or misses the grid, is accepted and wins nothing.
+- Parts of one orbit that are added separately each need an id, and compete where they meet.

@@ -1,2 +1,81 @@
 # swaths
-Resamples a scanning satellite's passes onto a polar grid, for a caller in Rust.
+A library for Rust that resamples a scanning satellite's passes onto a polar grid. It estimates each pixel's footprint from its neighbors, and spreads it over the grid by elliptical weighting. Where passes overlap, the one looking most nearly straight down wins, and a tie goes to the newer. Each cell records which pass supplied it.
+
+Grids are polar stereographic or equal-area (EASE-Grid), around either pole.
+
+## Try it
+Build the crate, and run the small batch job in hosts/rust. It simulates five MODIS-like passes, and draws the ice beside a map of which pass supplied each cell.
+
+    stet build --lib rust swaths.stet -o dist/rust
+    cargo run --release --manifest-path hosts/rust/Cargo.toml -- dist/ice.ppm
+
+On four cores, a pass of 9 million pixels takes under a second on a 1 km grid of 31 million cells, and the job peaks at 1.6 GB. One of 145 million pixels takes 7 seconds and 5.7 GB on a 500 m grid.
+
+## Use it
+Add `stet_swaths = { path = "dist/rust" }` to your dependencies.
+
+```rust
+use std::time::SystemTime;
+use stet_swaths::{Grid, Method, Mosaic, Pass, Pole, Projection, Scanner, View, WGS84};
+
+fn main() -> Result<(), Box<dyn std::error::Error>> {
+    // NSIDC's 25 km Arctic grid, with one layer of brightness and one of categories.
+    let grid = Grid {
+        projection: Projection {
+            method: Method::Stereographic(70.0),
+            pole: Pole::North,
+            central_longitude: -45.0,
+            ellipsoid: *WGS84,
+        },
+        left: -3_850_000.0,
+        top: 5_850_000.0,
+        cell_size: 25_000.0,
+        columns: 304,
+        rows: 448,
+    };
+    let mut mosaic = Mosaic::new(&grid, 1, 1)?;
+
+    let report = mosaic.add(&Pass {
+        id: 4711,
+        time: SystemTime::now(),
+        scanner: Scanner { columns: 2, rows_per_scan: 1, max_spacing: 50_000.0 },
+        // Or View::Sweep(Sweep { altitude: 705_000.0, half_angle: 55.0 }), if you have no angles.
+        view: View::ZenithAngles(vec![0.0, 2.0, 0.0, 2.0]),
+        latitudes: vec![80.0, 80.0, 80.2, 80.2],
+        longitudes: vec![10.0, 11.0, 10.0, 11.0],
+        brightness: vec![vec![250.0, 252.0, f32::NAN, 271.0]],
+        categories: vec![vec![0, 0, 4, 4]],
+    })?;
+    println!("{} pixels were skipped", report.skipped_pixels);
+
+    // Each layer runs row after row from the top left.
+    let (kelvin, flags) = (mosaic.brightness(0)?, mosaic.categories(0)?);
+    for (cell, source) in mosaic.sources()?.into_iter().enumerate() {
+        if let (Some(id), Some(flag)) = (source, flags[cell]) {
+            println!("cell {cell}: {:.1} K and flag {flag}, from pass {id}", kelvin[cell]);
+        }
+    }
+    Ok(())
+}
+```
+
+- Lengths are in meters, and angles in degrees.
+- **Turn fill values in brightness into NaN,** or they're averaged as readings.
+- `rows_per_scan` is how many rows one sweep takes (10 for MODIS), so that overlapping scans are sized correctly.
+- `max_spacing` should be about twice the widest pixel. Neighbors that are farther apart are taken for a gap or a corrupt position, so that they can't smear across the map.
+- Categories are bytes. Pass wider flags as several layers, which all come from the same pixel.
+- `borrowed::mosaic_add` takes slices in place of `Vec`s. `cargo doc` describes every field and error.
+
+## What's proved
+The proofs take as given which cells a pass covers, and its angle, brightness and heaviest pixel in each. For any of those, and any call that returns:
+- A new map is empty. Adding a pass either leaves a cell alone, or gives it that pass's id and all of that pass's layers. No cell goes blank again, and no two passes have the same id.
+- Each cell goes to the smallest viewing angle, then the newest pass, and then the highest id.
+- A cell's categories are those of one pixel of the pass that it names. An empty cell has no category, and its brightness is NaN.
+- A pass is refused just when its id is taken, its layers or arrays don't fit, or all of its readings were skipped. The map is then unchanged.
+
+## What's only tested
+- The projections, against published examples from Snyder, EPSG and NSIDC.
+- Footprints, weights, angles, means and skipped pixels, by examples and against a slow, plain resampler on damaged passes. That includes having no holes, no smears and no brightness outside the pixels' range.
+- The whole library from Rust, on simulated orbits whose winners are known from their geometry. It hasn't been run on real satellite data.
+
+Ranges of arguments, indexes and overflow are checked at run time, and reach Rust as errors.
