@@ -67,7 +67,7 @@ fn main() -> Result<(), Box<dyn std::error::Error>> {
 - `borrowed::mosaic_add` takes slices in place of `Vec`s. `cargo doc` describes every field and error.
 
 ## What's proved
-The proofs take as given which cells a pass covers, and its angle, brightness and heaviest pixel in each. For any of those, and any call that returns:
+The proofs take as given which pixels of a pass are skipped, which cells it covers, and its angle, brightness and heaviest pixel in each. For any of those, and any call that returns:
 - A new map is empty. Adding a pass either leaves a cell alone, or gives it that pass's id and all of that pass's layers. No cell goes blank again, and no two passes have the same id.
 - Each cell goes to the smallest viewing angle, then the newest pass, and then the highest id.
 - A cell's categories are those of one pixel of the pass that it names. An empty cell has no category, and its brightness is NaN.
