@@ -43,11 +43,16 @@ pub data Report {
 // A map that's built from passes. Each of its layers has a value for each cell of the grid, row
 // after row from the top left.
 pub type Mosaic { grid: Grid, composite: Composite }
+  claim @composite.cell_count() == @grid.columns * @grid.rows
 
 // Makes an empty map. Each pass that's added must have this many layers of each kind.
 export fn Mosaic.new(grid: Grid, brightness_layers: Size, category_layers: Size) -> Mosaic {
   claim result.sources().size == grid.columns * grid.rows
   claim every source in result.sources() { source is none }
+  claim every id: Int { not result.composite.has_pass(id) }
+  claim identical(result.grid, grid)
+  claim result.composite.brightness_layers() == brightness_layers
+    and result.composite.category_layers() == category_layers
 
   Mosaic { grid, composite: Composite.new(grid.cell_count(), brightness_layers, category_layers) }
 }
@@ -69,11 +74,12 @@ export fn Mosaic.add(edit self, pass: Pass) -> Report fails Problem {
     }
   }
 
-  // The id is remembered, so that no later pass can have it too.
-  claim if succeeds { @composite.has_pass(pass.id) }
+  // The ids that are taken are just those of the passes that were accepted.
   claim every id: Int {
-    if (old @composite).has_pass(id) { @composite.has_pass(id) }
+    @composite.has_pass(id) == ((old @composite).has_pass(id) or (succeeds and id == pass.id))
   }
+
+  claim identical(@grid, old @grid)
 
   // No category is made up. A cell keeps its pass and its value, or gets a value from this pass.
   claim if succeeds {
@@ -91,6 +97,7 @@ export fn Mosaic.add(edit self, pass: Pass) -> Report fails Problem {
   claim fails
     == ((old self).refusal(pass) is not none
       or (spread.placed_pixels == 0 and spread.skipped_pixels > 0))
+  claim if fails Problem(problem) { problem == ((old self).refusal(pass) else :nothing_placed) }
   claim if fails { identical(self, old self) }
 
   if @refusal(pass) is some(problem) { fail problem }
@@ -117,6 +124,19 @@ fn Mosaic.refusal(self, pass: Pass) -> Problem? {
       and (if pass.view is :zenith_angles(angles) { angles.size == pixels } else { true })
       and pass.brightness.all(layer => layer.size == pixels)
       and pass.categories.all(layer => layer.size == pixels))
+
+  // The reason that it gives is true.
+  claim if result is some(problem) {
+    match problem {
+      :duplicate_id(id) => id == pass.id and @composite.has_pass(id)
+      :wrong_layers(bright, flags) => bright == @composite.brightness_layers()
+        and flags == @composite.category_layers()
+        and (pass.brightness.size != bright or pass.categories.size != flags)
+      :partial_row => pixels % pass.scanner.columns != 0
+      :wrong_size(array) => pass.size_of(array) is some(size) and size != pixels
+      :nothing_placed => false
+    }
+  }
 
   (brightness, categories) = (@composite.brightness_layers(), @composite.category_layers())
   if @composite.has_pass(pass.id) { return :duplicate_id(pass.id) }

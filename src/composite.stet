@@ -57,6 +57,7 @@ pub fn Composite.new(cells: Size, brightness_layers: Size, category_layers: Size
   claim result.brightness_layers() == brightness_layers
     and result.category_layers() == category_layers
   claim every cell in 0..cells { result.look(cell) is none }
+  claim every id: Int { not result.has_pass(id) }
 
   Composite {
     stamps: [],

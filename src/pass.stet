@@ -62,6 +62,16 @@ pub Array is Shown {
   }
 }
 
+// None if the pass has no such array.
+pub spec fn Pass.size_of(self, array: Array) -> Int? {
+  match array {
+    :longitudes => @longitudes.size
+    :zenith_angles => if @view is :zenith_angles(angles) { angles.size } else { none }
+    :brightness(layer) => @brightness.get(layer)?.size
+    :categories(layer) => @categories.get(layer)?.size
+  }
+}
+
 // Returns an array that doesn't have one value for each latitude, if there is one.
 pub fn Pass.mismatched_array(self) -> Array? {
   pixels = @latitudes.size
