@@ -1,4 +1,4 @@
-import ./src/projection { Length }
+import ./src/projection { Length, Pole }
 import ./src/samples { Sample, bow_tie, polar_grid }
 
 const small_grid = polar_grid(24, 1500.0)
@@ -86,6 +86,17 @@ test "a pass that's empty or misses the grid is accepted" {
   report = bow_tie(5, each(0, 4), 2, 0.0).lend(pass => mosaic.add(pass))
   expect report == Report { skipped_pixels: 0, covered_cells: 0, won_cells: 0 }
   expect mosaic.cells() == mosaic_of([]).cells()
+}
+
+test "a pass over the other pole paints nothing" {
+  (seen, mapped) = each((Pole.north, Pole.south), (Pole.south, Pole.north))
+  var mosaic = Mosaic.new(polar_grid(24, 1500.0, mapped), 2, 1)
+  var sample = bow_tie(20, 20, 10, 0.0).around(seen)
+
+  // The other pole is stretched around the map's rim, so only this lets its pixels be neighbors.
+  sample.scanner.max_spacing = 2_000_000.0
+  report = sample.lend(pass => mosaic.add(pass))
+  expect report.covered_cells == 0 and mosaic.cells() == mosaic_of([]).cells()
 }
 
 test "a map may have categories alone" {

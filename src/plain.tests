@@ -2,6 +2,7 @@
 // share only the projection, which is tested against published examples.
 
 import ./grid { Grid }
+import ./projection { Pole }
 import ./resample { resample }
 import ./samples { Sample, bow_tie, polar_grid }
 
@@ -104,12 +105,13 @@ test "it agrees with the plain version" (
   columns: Extent,
   rows: Extent,
   rows_per_scan: ScanHeight,
+  pole: Pole,
   heading: u8,
   coarseness: u8,
   shift: i8,
   damages: List<(u16, Damage)>,
 ) {
-  var sample = bow_tie(columns, rows, rows_per_scan, F64(heading) * 1.4)
+  var sample = bow_tie(columns, rows, rows_per_scan, F64(heading) * 1.4).around(pole)
   for (number, damage) in damages {
     at = Int(number) % sample.latitudes.size
     match damage {
@@ -123,7 +125,7 @@ test "it agrees with the plain version" (
     }
   }
 
-  centered = polar_grid(18, 301.7 + 20.0 * F64(coarseness))
+  centered = polar_grid(18, 301.7 + 20.0 * F64(coarseness), pole)
   expect_same(sample, Grid { ..centered, rows: 13, left: centered.left + 97.3 * F64(shift) })
 }
 

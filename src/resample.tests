@@ -1,3 +1,4 @@
+import ./projection { Pole }
 import ./samples { Sample, bow_tie, polar_grid }
 
 data Cell { hit: Hit, brightness: List<F32> }
@@ -26,15 +27,16 @@ fn center(grid: Grid, cell: Size) -> (F64, F64) {
 }
 
 test "a swath has no holes and no overspill, and a ramp stays where it was" {
+  pole = each(Pole.all)
   heading = each(0.0, 31.0, 135.0)
   rows_per_scan = each(1, 10)
   cell_size = each(400.0, 1000.0, 5000.0)
-  grid = polar_grid((80_000.0 / cell_size).to_int() else panic("it's small"), cell_size)
+  grid = polar_grid((80_000.0 / cell_size).to_int() else panic("it's small"), cell_size, pole)
   (sine, cosine) = (heading.to_radians().sin(), heading.to_radians().cos())
   margin = 0.75 * cell_size / 1000.0
 
   // Its pixels' centers span 60 km across the track, and 39 km along it in the middle.
-  for at, found in cells_of(bow_tie(41, 40, rows_per_scan, heading), grid) {
+  for at, found in cells_of(bow_tie(41, 40, rows_per_scan, heading).around(pole), grid) {
     (x, y) = center(grid, at)
     (across, along) = ((x * cosine + y * sine).abs(), (y * cosine - x * sine).abs())
     if across > 32.5 + margin or along > 25.0 + margin { expect found is none }

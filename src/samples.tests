@@ -1,18 +1,18 @@
-// Made-up passes near the North Pole, for tests.
+// Made-up passes near a pole, for tests.
 
 import random
 import ./grid { Grid }
 import ./pass { Pass, Scanner }
-import ./projection { Ellipsoid, Point, Projection }
+import ./projection { Ellipsoid, Point, Pole, Projection }
 
 const radius = 6_371_000.0
 
 // A square grid that's centered on the pole.
-pub fn polar_grid(cells: Size, cell_size: F64) -> Grid {
+pub fn polar_grid(cells: Size, cell_size: F64, pole: Pole = :north) -> Grid {
   ellipsoid = Ellipsoid { equatorial_radius: radius, flattening: 0.0 }
   half = F64(cells) * cell_size / 2.0
   Grid {
-    projection: Projection { method: :equal_area, pole: :north, central_longitude: 0.0, ellipsoid },
+    projection: Projection { method: :equal_area, pole, central_longitude: 0.0, ellipsoid },
     left: -half,
     top: half,
     cell_size,
@@ -60,6 +60,17 @@ pub fn bow_tie(columns: Size, rows: Size, rows_per_scan: Size, heading: F64) -> 
   }
 
   sample
+}
+
+// Moves a northern pass to where it makes the same picture on a map of this pole. Longitude 0 runs
+// down from the North Pole, and up from the South Pole.
+pub fn Sample.around(self, pole: Pole) -> Sample {
+  if pole is :north { return self }
+  Sample {
+    ..self,
+    latitudes: @latitudes.map(latitude => -latitude),
+    longitudes: @longitudes.map(longitude => 180.0 - longitude),
+  }
 }
 
 pub fn Sample.lend<R: Owned, E>(self, use: fn(Pass) -> R fails E) -> R fails E {

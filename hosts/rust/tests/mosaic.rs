@@ -1,7 +1,7 @@
 use ice_map::arctic_grid;
 use ice_map::satellite::{degrees_off_track, receive, CLOUD, ICE, WATER};
 use stet_swaths::borrowed::{mosaic_add, PassRef, ViewRef};
-use stet_swaths::{stet, Array, Grid, Mosaic, Pass, Problem, Sweep, View};
+use stet_swaths::{stet, Array, Grid, Mosaic, Pass, Pole, Problem, Projection, Sweep, View};
 
 fn mosaic_of(grid: &Grid, passes: &[Pass]) -> Mosaic {
     let mut mosaic = Mosaic::new(grid, 1, 1).unwrap();
@@ -24,19 +24,35 @@ fn cell_at(grid: &Grid, latitude: f64, longitude: f64) -> usize {
     ((grid.top - point.y) / grid.cell_size) as usize * grid.columns + column
 }
 
-/// The answer comes from the orbits alone. A swath reaches 10.48° to each side of its track.
 #[test]
-fn each_place_goes_to_the_pass_whose_track_is_nearest() {
+fn each_arctic_place_goes_to_the_pass_whose_track_is_nearest() {
+    nearest_track_wins(arctic_grid(1400));
+}
+
+#[test]
+fn each_antarctic_place_goes_to_the_pass_whose_track_is_nearest() {
+    let arctic = arctic_grid(1400);
+    let projection = Projection { pole: Pole::South, central_longitude: 0.0, ..arctic.projection };
+    nearest_track_wins(Grid { projection, ..arctic });
+}
+
+/// The answer comes from the orbits alone. A swath reaches 10.48° to each side of its track. For a
+/// southern grid, the orbits are mirrored in the equator.
+fn nearest_track_wins(grid: Grid) {
+    let sign = if grid.projection.pole == Pole::South { -1.0 } else { 1.0 };
     let orbits = [0, 3, 4];
-    let grid = arctic_grid(1400);
-    let sources = mosaic_of(&grid, &orbits.map(|orbit| receive(orbit, 401))).sources().unwrap();
+    let mut passes = orbits.map(|orbit| receive(orbit, 401));
+    for latitude in passes.iter_mut().flat_map(|pass| &mut pass.latitudes) {
+        *latitude *= sign;
+    }
+    let sources = mosaic_of(&grid, &passes).sources().unwrap();
     let (mut filled, mut empty) = (0, 0);
     for (ring, spoke) in (0..200).flat_map(|ring| (0..360).map(move |spoke| (ring, spoke))) {
         let (latitude, longitude) = (70.0 + f64::from(ring) / 10.0, f64::from(spoke));
         let mut tracks = orbits.map(|orbit| (degrees_off_track(orbit, latitude, longitude), orbit));
         tracks.sort_by(|a, b| a.0.total_cmp(&b.0));
         let [(nearest, orbit), (second, _), _] = tracks;
-        let source = sources[cell_at(&grid, latitude, longitude)];
+        let source = sources[cell_at(&grid, f64::from(sign) * latitude, longitude)];
         if nearest > 10.7 {
             assert_eq!(source, None, "at {latitude}, {longitude}");
             empty += 1;
