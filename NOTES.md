@@ -2,7 +2,7 @@
 
 ## Open questions
 - **Where does the viewing angle come from?** SPEC.md lists only brightness, latitude and longitude, which don't say how steeply a satellite looked. So each pass also gives either its altitude and how far its mirror sweeps, or a zenith angle for each pixel.
-- **What is a tie?** Angles are rounded to 0.01°, as satellite files store them, and equal ones tie. If the times are equal too, the higher id wins.
+- **What is a tie?** Angles are rounded to 0.01°, as satellite files store them, and equal ones tie. Times are rounded down to a whole microsecond. If those are equal too, the higher id wins.
 - **Should a straighter pass win where it lacks one of several brightness layers?** Here it does, and that layer is NaN in the cell, since filling it from another pass would mix two passes.
 
 ## Rules that must always hold

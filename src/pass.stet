@@ -36,6 +36,7 @@ pub type View =
 pub data Pass {
   // The name that the map's cells give this pass, such as its orbit number.
   id: Int,
+  // Of two passes that see a cell at the same angle, the later wins. Only whole microseconds count.
   time: Moment,
   scanner: Scanner,
   view: View,

@@ -1,5 +1,6 @@
 use ice_map::arctic_grid;
 use ice_map::satellite::{degrees_off_track, receive, CLOUD, ICE, WATER};
+use std::time::{Duration, UNIX_EPOCH};
 use stet_swaths::borrowed::{mosaic_add, PassRef, ViewRef};
 use stet_swaths::{stet, Array, Grid, Mosaic, Pass, Pole, Problem, Projection, Sweep, View};
 
@@ -88,6 +89,26 @@ fn a_repeat_of_the_same_track_goes_to_the_newer_pass() {
     let newer = Pass { id: 0, time: receive(2, 101).time, ..older.clone() };
     let mosaic = mosaic_of(&arctic_grid(200), &[newer, older]);
     assert_eq!(mosaic.sources().unwrap().into_iter().flatten().max(), Some(0));
+}
+
+#[test]
+fn times_are_compared_in_whole_microseconds() {
+    let (grid, pass) = (arctic_grid(50), receive(1, 101));
+    let century = Duration::from_secs(100 * 365 * 86_400);
+    for start in [UNIX_EPOCH - century, UNIX_EPOCH, UNIX_EPOCH + 100 * century] {
+        // Pass 0 is the newer, but pass 1 wins a tie.
+        let winner = |older: u64, newer: u64| {
+            let passes = [(1, older), (0, newer)].map(|(id, nanoseconds)| Pass {
+                id,
+                time: start + Duration::from_nanos(nanoseconds),
+                ..pass.clone()
+            });
+            mosaic_of(&grid, &passes).sources().unwrap().into_iter().flatten().max()
+        };
+        assert_eq!(winner(0, 999), Some(1));
+        assert_eq!(winner(0, 1000), Some(0));
+        assert_eq!(winner(999, 1000), Some(0));
+    }
 }
 
 #[test]
