@@ -63,6 +63,7 @@ fn main() -> Result<(), Box<dyn std::error::Error>> {
 - **Turn fill values in brightness into NaN,** or they're averaged as readings.
 - `rows_per_scan` is how many rows one sweep takes (10 for MODIS), so that overlapping scans are sized correctly.
 - `max_spacing` should be about twice the widest pixel. Neighbors that are farther apart are taken for a gap or a corrupt position, so that they can't smear across the map.
+- **Positions that are wrong together can look real.** One scan that lies far from the two around it is skipped. But a scan is painted where it says, and isn't reported, if it's off by less than about `rows_per_scan` × `max_spacing`, is at an end of the pass or beside a gap, or is one of several wrong ones in a row. If your receiver flags bad positions, turn them into NaN.
 - Categories are bytes. Pass wider flags as several layers, which all come from the same pixel.
 - `borrowed::mosaic_add` takes slices in place of `Vec`s. `cargo doc` describes every field and error.
 

@@ -33,7 +33,8 @@ Problem is Shown {
 
 // What adding a pass did.
 pub data Report {
-  // Pixels that had a reading, but no position, no viewing angle or no close neighbors.
+  // Pixels that had a reading, but no position, no viewing angle or no close neighbors, or that
+  // lay far from the scans around them.
   skipped_pixels: Int,
   covered_cells: Int,
   // The covered cells where this pass is the best so far.

@@ -40,29 +40,57 @@ pub fn Swath.scan_of(self, row: Size) -> Scan {
   Scan { first, end: min(first + @scanner.rows_per_scan, @rows) }
 }
 
-// Returns none unless the pixel has a position, and a close neighbor in each direction.
+// Returns none unless the pixel has a position, and a close neighbor in each direction, and isn't
+// a stray.
 pub inline fn Swath.footprint(self, scan: Scan, row: Size, column: Size) -> Footprint? {
-  columns = @scanner.columns
-  pixel = row * columns + column
-  here = @positions[pixel]
+  if @is_stray(row, column) { return none }
+
+  here = @position(row, column)
   across = try average(
-    if column > 0 { @step(@positions[pixel - 1], here) } else { none },
-    if column + 1 < columns { @step(here, @positions[pixel + 1]) } else { none },
+    if column > 0 { @step(@position(row, column - 1), here) } else { none },
+    if column + 1 < @scanner.columns { @step(here, @position(row, column + 1)) } else { none },
   )
 
   along = try average(
-    if row > scan.first { @step(@positions[pixel - columns], here) } else { none },
-    if row + 1 < scan.end { @step(here, @positions[pixel + columns]) } else { none },
+    if row > scan.first { @step(@position(row - 1, column), here) } else { none },
+    if row + 1 < scan.end { @step(here, @position(row + 1, column)) } else { none },
   )
 
   Footprint { center: Point { x: F64(here.x), y: F64(here.y) }, across, along }
 }
 
+// A scan whose positions are all wrong together has close neighbors within itself. But the scans
+// before and after it give it away, if they follow on from each other and it's near neither. A gap
+// in reception never looks like that, since a real scan lies between the two.
+inline fn Swath.is_stray(self, row: Size, column: Size) -> Bool {
+  height = @scanner.rows_per_scan
+  if row < height or row + height >= @rows { return false }
+
+  reach = F64(height) * @scanner.max_spacing
+  here = @position(row, column)
+  (before, after) = (@position(row - height, column), @position(row + height, column))
+  not before.is_within(reach, here)
+    and not here.is_within(reach, after)
+    and before.is_within(2.0 * reach, after)
+}
+
+inline fn Swath.position(self, row: Size, column: Size) -> Position {
+  @positions[row * @scanner.columns + column]
+}
+
 // Returns none if either position is missing, or they're too far apart to be real neighbors.
 inline fn Swath.step(self, from: Position, to: Position) -> Step? {
-  x = F64(to.x) - F64(from.x)
-  y = F64(to.y) - F64(from.y)
-  if x * x + y * y < @scanner.max_spacing * @scanner.max_spacing { Step { x, y } } else { none }
+  if from.is_within(@scanner.max_spacing, to) { from.step_to(to) } else { none }
+}
+
+// False if either position is missing.
+inline fn Position.is_within(self, meters: F64, other: Position) -> Bool {
+  step = @step_to(other)
+  step.x * step.x + step.y * step.y < meters * meters
+}
+
+inline fn Position.step_to(self, other: Position) -> Step {
+  Step { x: F64(other.x) - F64(@x), y: F64(other.y) - F64(@y) }
 }
 
 inline fn average(before: Step?, after: Step?) -> Step? {

@@ -44,3 +44,31 @@ test "a missing or corrupt position has no footprint, and doesn't change its nei
   column = each(0..5)
   expect swath.size_at(row, column) == if row == 2 and column == 2 { none } else { (10.0, 10.0) }
 }
+
+// Which scans of two rows have footprints, if they start at these places. A scan's reach is 200.
+fn placed_scans(starts: [F32]) -> List<Bool> {
+  swath = lattice([0.0, 10.0], starts.flat_map(y => [y, y + 10.0]), rows_per_scan: 2)
+  List.filled_by(starts.size, scan => swath.size_at(2 * scan + 1, 1) is not none)
+}
+
+test "a scan that's far from the two around it has no footprints, and they keep theirs" {
+  stray: F32 = each(F32(-5000.0), F32(-180.0), F32(260.0), F32(5000.0))
+  expect placed_scans([0.0, 20.0, stray, 60.0, 80.0]) == [true, true, false, true, true]
+}
+
+test "a real scan between two gaps in reception is kept" {
+  (first, second) = (each(F32(20.0), F32(199.0), F32(200.0), F32(900.0)), each(0, 179, 180, 900))
+  expect placed_scans([0.0, first, first + 20.0 + F32(second)]) == [true, true, true]
+  expect placed_scans([F32.nan(), first, F32.nan()]) == [false, true, false]
+}
+
+// These are the limits that rule 4 of NOTES.md gives.
+test "wrong scans are believed if they're close, at an end of the pass, or several in a row" {
+  expect placed_scans([0.0, 20.0, 259.0, 60.0, 80.0]).all(is_placed => is_placed)
+  expect placed_scans([5000.0, 20.0, 40.0, 60.0, 5080.0]).all(is_placed => is_placed)
+  expect placed_scans([0.0, 20.0, 5040.0, 5060.0, 80.0]).all(is_placed => is_placed)
+}
+
+test "a real scan is taken for the stray if the two around it are wrong in the same way" {
+  expect placed_scans([5000.0, 20.0, 5040.0]) == [true, false, true]
+}

@@ -13,7 +13,7 @@ fn cross(a: Vector, b: Vector) -> F64 { a.x * b.y - a.y * b.x }
 fn length(a: Vector) -> F64 { a.x.hypot(a.y) }
 
 fn place(sample: Sample, grid: Grid, row: Int, column: Int) -> Vector? {
-  if not (0 <= column < sample.scanner.columns) { return none }
+  if row < 0 or not (0 <= column < sample.scanner.columns) { return none }
   at = row * sample.scanner.columns + column
   point = try grid.projection.locate(F64(try sample.latitudes.get(at)), F64(sample.longitudes[at]))
   Vector { x: F64(F32(point.x)), y: F64(F32(point.y)) }
@@ -36,12 +36,28 @@ fn spacing(sample: Sample, grid: Grid, row: Int, column: Int, down: Int, right: 
   Vector { x: steps.sum(s => s.x) / F64(steps.size), y: steps.sum(s => s.y) / F64(steps.size) }
 }
 
+fn is_stray(sample: Sample, grid: Grid, row: Int, column: Int) -> Bool {
+  height = sample.scanner.rows_per_scan
+  [before, here, after] = [-height, 0, height].filter_map(down => {
+    place(sample, grid, row + down, column)
+  }) else return false
+
+  reach = F64(height) * sample.scanner.max_spacing
+  nearest = min(length(minus(here, before)), length(minus(here, after)))
+  nearest >= reach > length(minus(after, before)) / 2.0
+}
+
 data Spot { pixel: Size, center: Vector, across: Vector, along: Vector }
 
+fn has_reading(sample: Sample, pixel: Size) -> Bool {
+  sample.brightness.any(layer => layer[pixel].is_finite())
+}
+
 fn spot_of(sample: Sample, grid: Grid, pixel: Size) -> Spot? {
-  if not sample.brightness.any(layer => layer[pixel].is_finite()) { return none }
+  if not has_reading(sample, pixel) { return none }
   if not (0.0 <= sample.angles[pixel] <= 90.0) { return none }
   (row, column) = (pixel / sample.scanner.columns, pixel % sample.scanner.columns)
+  if is_stray(sample, grid, row, column) { return none }
   Spot {
     pixel,
     center: try place(sample, grid, row, column),
@@ -66,6 +82,8 @@ fn expect_same(sample: Sample, grid: Grid) {
   spots = List.filled_by(sample.latitudes.size, at => spot_of(sample, grid, at)).filter_map(s => s)
   coverage = sample.lend(pass => resample(pass, grid))
   expect coverage.placed_pixels == spots.size
+  expect coverage.placed_pixels + coverage.skipped_pixels
+    == List.filled_by(sample.latitudes.size, at => at).count(at => has_reading(sample, at))
 
   var found = Map<Int, (Int, Int)>()
   for which, patch in coverage.patches {
@@ -97,7 +115,14 @@ fn expect_same(sample: Sample, grid: Grid) {
   }
 }
 
-type Damage = no_position | shifted(i8) | no_reading(Bool) | no_readings | no_angle
+type Damage =
+  | no_position
+  | shifted(i8)
+  | shifted_scan(u8)
+  | no_reading(Bool)
+  | no_readings
+  | no_angle
+
 type Extent = Size where 2 <= it <= 20
 type ScanHeight = Size where 1 <= it <= 5
 
@@ -117,6 +142,12 @@ test "it agrees with the plain version" (
     match damage {
       :no_position => sample.latitudes[at] = -999.0
       :shifted(amount) => sample.latitudes[at] -= F32(amount) / 1000.0
+      :shifted_scan(amount) => {
+        scan_size = rows_per_scan * columns
+        for other, edit latitude in sample.latitudes {
+          if other / scan_size == at / scan_size { latitude *= 1.0 - F32(amount) / 20_000.0 }
+        }
+      }
       :no_reading(is_first) => sample.brightness[Int(is_first)][at] = F32.nan()
       :no_readings => {
         for edit layer in sample.brightness { layer[at] = F32.nan() }

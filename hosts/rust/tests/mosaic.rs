@@ -84,6 +84,21 @@ fn the_layers_agree_on_which_cells_are_empty_and_invent_no_category() {
 }
 
 #[test]
+fn a_scan_that_is_moved_whole_is_skipped_like_one_that_is_missing() {
+    let (grid, columns) = (arctic_grid(1400), 1354);
+    let map_with = |damage: fn(f32) -> f32| {
+        let mut pass = receive(0, columns);
+        for latitude in &mut pass.latitudes[3000 * columns..3010 * columns] {
+            *latitude = damage(*latitude);
+        }
+        let mut mosaic = mosaic_of(&grid, &[]);
+        assert_eq!(mosaic.add(&pass).unwrap().skipped_pixels, 10 * columns as i64);
+        contents(&mosaic)
+    };
+    assert!(map_with(|latitude| latitude - 3.0) == map_with(|_| f32::NAN));
+}
+
+#[test]
 fn a_repeat_of_the_same_track_goes_to_the_newer_pass() {
     let older = receive(1, 101);
     let newer = Pass { id: 0, time: receive(2, 101).time, ..older.clone() };
