@@ -21,6 +21,10 @@ pub data Window { left: Size, top: Size, right: Size, bottom: Size }
 
 pub fn Grid.window(self) -> Window { Window { left: 0, top: 0, right: @columns, bottom: @rows } }
 
+pub spec fn Window.has(self, row: Int, column: Int) -> Bool {
+  @top <= row < @bottom and @left <= column < @right
+}
+
 pub fn Window.is_empty(self) -> Bool { @left >= @right or @top >= @bottom }
 
 // The smallest window that holds both.

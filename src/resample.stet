@@ -6,6 +6,7 @@ import parallel
 import ./footprint { Swath }
 import ./grid { Ellipse, Grid, Window }
 import ./pass { Angle, Pass }
+import ./tiling { Tiling }
 
 // A cell that the pass covers, the pixel that weighs most there, and that pixel's angle.
 pub data Hit { cell: Size, pixel: Size, angle: Angle }
@@ -24,12 +25,17 @@ pub fn resample(pass: Pass, grid: Grid) -> Coverage {
 
 fn resample_in_tiles(pass: Pass, grid: Grid, tile_side: Size) -> Coverage {
   swath = Swath.new(pass, grid.projection)
-  block_areas = cut(pass.scanner.columns, pass.rows(), block_side)
-  blocks = parallel.map(block_areas, pixels => survey(pass, swath, grid, pixels))
+  swath_tiling = Tiling { columns: pass.scanner.columns, rows: pass.rows(), side: block_side }
+  blocks = parallel.filled_by(swath_tiling.count(), number => {
+    survey(pass, swath, grid, swath_tiling.square(number))
+  })
 
-  patches = parallel.map(reached_tiles(grid, tile_side, blocks), tile => {
-    var sums = Sums.new(tile.cells, pass.brightness.size)
-    for at in tile.blocks { sums.add_block(pass, swath, grid, blocks[at].pixels) }
+  tiling = Tiling { columns: grid.columns, rows: grid.rows, side: tile_side }
+  reaching = tiling.overlaps(blocks.map(block => block.cells))
+  patches = parallel.filled_by(tiling.count(), number => {
+    if reaching[number].is_empty() { return Patch { hits: [], brightness: [] } }
+    var sums = Sums.new(tiling.square(number), pass.brightness.size)
+    for at in reaching[number] { sums.add_block(pass, swath, grid, blocks[at].pixels) }
     sums.into_patch(pass, grid)
   })
 
@@ -40,29 +46,14 @@ fn resample_in_tiles(pass: Pass, grid: Grid, tile_side: Size) -> Coverage {
   }
 }
 
-// Cuts a rectangle into squares, row after row. Those at its right and bottom may be smaller.
-fn cut(columns: Size, rows: Size, side: Size) -> List<Window> {
-  var squares = List<Window>()
-  for top in 0..rows by side {
-    for left in 0..columns by side {
-      squares.push(Window {
-        left,
-        top,
-        right: min(left + side, columns),
-        bottom: min(top + side, rows),
-      })
-    }
-  }
-
-  squares
-}
-
 const block_side = 16
 
 // A square of pixels, and the cells that they can reach.
 data Block { pixels: Window, cells: Window, placed: Int = 0, skipped: Int = 0 }
 
 fn survey(pass: Pass, swath: Swath, grid: Grid, pixels: Window) -> Block {
+  claim result.cells.right <= grid.columns and result.cells.bottom <= grid.rows
+
   var block = Block { pixels, cells: Window { left: 0, top: 0, right: 0, bottom: 0 } }
   each_reading(pass, swath, grid, pixels, (_, found) => {
     if found is some(ellipse) {
@@ -96,25 +87,6 @@ inline fn each_reading(
       }
     }
   }
-}
-
-// A square of cells, and the positions of the blocks that reach it.
-data Tile { cells: Window, blocks: List<Size> }
-
-fn reached_tiles(grid: Grid, side: Size, blocks: [Block]) -> List<Tile> {
-  var tiles = cut(grid.columns, grid.rows, side).map(cells => Tile { cells, blocks: [] })
-  tiles_across = grid.columns.ceil_div(side)
-  for at, block in blocks {
-    if block.cells.is_empty() { continue }
-    for row in block.cells.top / side..block.cells.bottom.ceil_div(side) {
-      for column in block.cells.left / side..block.cells.right.ceil_div(side) {
-        tiles[row * tiles_across + column].blocks.push(at)
-      }
-    }
-  }
-
-  tiles.retain(tile => not tile.blocks.is_empty())
-  tiles
 }
 
 data Heaviest { weight: F64 = 0.0, pixel: Size = 0 }
