@@ -120,11 +120,7 @@ fn Mosaic.refusal(self, pass: Pass) -> Problem? {
     == (not @composite.has_pass(pass.id)
       and pass.brightness.size == @composite.brightness_layers()
       and pass.categories.size == @composite.category_layers()
-      and pixels % pass.scanner.columns == 0
-      and pass.longitudes.size == pixels
-      and (if pass.view is :zenith_angles(angles) { angles.size == pixels } else { true })
-      and pass.brightness.all(layer => layer.size == pixels)
-      and pass.categories.all(layer => layer.size == pixels))
+      and pass.is_whole())
 
   // The reason that it gives is true.
   claim if result is some(problem) {

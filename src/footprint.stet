@@ -15,8 +15,17 @@ data Position { x: F32, y: F32 }
 
 // A pass's pixels, placed on the map.
 pub type Swath { scanner: Scanner, rows: Size, positions: List<Position> }
+  claim @positions.size == @rows * @scanner.columns
+
+pub spec fn Swath.has_shape_of(self, pass: Pass) -> Bool {
+  identical(@scanner, pass.scanner) and @rows == pass.rows()
+}
 
 pub fn Swath.new(pass: Pass, projection: Projection) -> Swath {
+  proved require pass.is_whole()
+
+  claim result.has_shape_of(pass)
+
   projector = Projector.new(projection)
   positions = parallel.filled_by(pass.latitudes.size, pixel => {
     match projector.locate(F64(pass.latitudes[pixel]), F64(pass.longitudes[pixel])) {
@@ -29,12 +38,12 @@ pub fn Swath.new(pass: Pass, projection: Projection) -> Swath {
 }
 
 // The rows from `first` up to `end`, among which a pixel finds its neighbors along the track.
-pub data Scan { first: Int, end: Int }
+data Scan { first: Int, end: Int }
 
 // Scans overlap toward the edges of the swath, which is called the bow tie. So the step from one
 // scan's last row to the next one's first says nothing about a pixel's size, and may point
 // backward.
-pub fn Swath.scan_of(self, row: Size) -> Scan {
+inline fn Swath.scan_of(self, row: Size) -> Scan {
   if @scanner.rows_per_scan == 1 { return Scan { first: 0, end: @rows } }
   first = row - row % @scanner.rows_per_scan
   Scan { first, end: min(first + @scanner.rows_per_scan, @rows) }
@@ -42,9 +51,10 @@ pub fn Swath.scan_of(self, row: Size) -> Scan {
 
 // Returns none unless the pixel has a position, and a close neighbor in each direction, and isn't
 // a stray.
-pub inline fn Swath.footprint(self, scan: Scan, row: Size, column: Size) -> Footprint? {
+pub inline fn Swath.footprint(self, row: Size, column: Size) -> Footprint? {
   if @is_stray(row, column) { return none }
 
+  scan = @scan_of(row)
   here = @position(row, column)
   across = try average(
     if column > 0 { @step(@position(row, column - 1), here) } else { none },

@@ -9,7 +9,7 @@ fn lattice(xs: [F32], ys: [F32], rows_per_scan: Size = 1) -> Swath {
 
 // The footprint's width and height.
 fn Swath.size_at(self, row: Size, column: Size) -> (F64, F64)? {
-  found = try @footprint(@scan_of(row), row, column)
+  found = try @footprint(row, column)
   (found.across.x, found.along.y)
 }
 

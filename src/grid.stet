@@ -90,6 +90,8 @@ pub inline fn Ellipse.window(self, limits: Window) -> Window {
 // The pixel's weight in a cell: 1 at the ellipse's center, and 0 from its rim outward. The bell is
 // close to the usual Gaussian that falls to 1%, but it has no step at the rim and needs no `exp`.
 pub inline fn Ellipse.weight(self, row: Size, column: Size) -> F64 {
+  claim result >= 0.0
+
   x = F64(column) - @column
   y = F64(row) - @row
   depth = 1.0 - (@a * x * x + @b * x * y + @c * y * y)

@@ -73,6 +73,16 @@ pub spec fn Pass.size_of(self, array: Array) -> Int? {
   }
 }
 
+// Whether the arrays are whole rows, and all of the same size.
+pub spec fn Pass.is_whole(self) -> Bool {
+  pixels = @latitudes.size
+  pixels % @scanner.columns == 0
+    and @longitudes.size == pixels
+    and (if @view is :zenith_angles(angles) { angles.size == pixels } else { true })
+    and (every layer in @brightness { layer.size == pixels })
+    and (every layer in @categories { layer.size == pixels })
+}
+
 // Returns an array that doesn't have one value for each latitude, if there is one.
 pub fn Pass.mismatched_array(self) -> Array? {
   pixels = @latitudes.size
@@ -84,6 +94,7 @@ pub fn Pass.mismatched_array(self) -> Array? {
 }
 
 pub fn Pass.rows(self) -> Size { @latitudes.size / @scanner.columns }
+pub fn Pass.pixel_at(self, row: Size, column: Size) -> Size { row * @scanner.columns + column }
 
 // Whether the pixel has a brightness in any layer. In a pass of categories alone, every pixel
 // counts.

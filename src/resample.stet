@@ -3,9 +3,9 @@
 // parallel, and the result doesn't depend on their size or on the number of cores.
 
 import parallel
-import ./footprint { Swath }
 import ./grid { Ellipse, Grid, Window }
 import ./pass { Angle, Pass }
+import ./scene { Scene }
 import ./tiling { Tiling }
 
 // A cell that the pass covers, the pixel that weighs most there, and that pixel's angle.
@@ -17,17 +17,18 @@ pub data Patch { hits: List<Hit>, brightness: List<List<F32>> }
 // Of the pixels that have a reading, those without a footprint or an angle are skipped.
 pub data Coverage { patches: List<Patch>, placed_pixels: Int, skipped_pixels: Int }
 
-// The pass's arrays must be whole rows, all of the same size.
 pub fn resample(pass: Pass, grid: Grid) -> Coverage {
+  proved require pass.is_whole()
+
   // A tile's sums should fit in a core's cache, and a small grid still needs a tile for each core.
-  resample_in_tiles(pass, grid, (max(grid.columns, grid.rows) / 16).clamp(8, 128))
+  resample_in_tiles(Scene.new(pass, grid), (max(grid.columns, grid.rows) / 16).clamp(8, 128))
 }
 
-fn resample_in_tiles(pass: Pass, grid: Grid, tile_side: Size) -> Coverage {
-  swath = Swath.new(pass, grid.projection)
+fn resample_in_tiles(scene: Scene, tile_side: Size) -> Coverage {
+  (pass, grid) = (scene.pass, scene.grid)
   swath_tiling = Tiling { columns: pass.scanner.columns, rows: pass.rows(), side: block_side }
   blocks = parallel.filled_by(swath_tiling.count(), number => {
-    survey(pass, swath, grid, swath_tiling.square(number))
+    survey(scene, swath_tiling.square(number))
   })
 
   tiling = Tiling { columns: grid.columns, rows: grid.rows, side: tile_side }
@@ -35,7 +36,7 @@ fn resample_in_tiles(pass: Pass, grid: Grid, tile_side: Size) -> Coverage {
   patches = parallel.filled_by(tiling.count(), number => {
     if reaching[number].is_empty() { return Patch { hits: [], brightness: [] } }
     var sums = Sums.new(tiling.square(number), pass.brightness.size)
-    for at in reaching[number] { sums.add_block(pass, swath, grid, blocks[at].pixels) }
+    for at in reaching[number] { sums.add_block(scene, blocks[at].pixels) }
     sums.into_patch(pass, grid)
   })
 
@@ -51,42 +52,25 @@ const block_side = 16
 // A square of pixels, and the cells that they can reach.
 data Block { pixels: Window, cells: Window, placed: Int = 0, skipped: Int = 0 }
 
-fn survey(pass: Pass, swath: Swath, grid: Grid, pixels: Window) -> Block {
-  claim result.cells.right <= grid.columns and result.cells.bottom <= grid.rows
+fn survey(scene: Scene, pixels: Window) -> Block {
+  proved require scene.has_pixels(pixels)
+
+  claim result.pixels == pixels
+  claim result.cells.right <= scene.grid.columns and result.cells.bottom <= scene.grid.rows
 
   var block = Block { pixels, cells: Window { left: 0, top: 0, right: 0, bottom: 0 } }
-  each_reading(pass, swath, grid, pixels, (_, found) => {
-    if found is some(ellipse) {
-      block.cells = block.cells.union(ellipse.window(grid.window()))
-      block.placed += 1
-    } else {
-      block.skipped += 1
-    }
-  })
-
-  block
-}
-
-// Visits each pixel that has a reading, with its ellipse, or with none if it has to be skipped.
-inline fn each_reading(
-  pass: Pass,
-  swath: Swath,
-  grid: Grid,
-  pixels: Window,
-  visit: fn(Size, Ellipse?),
-) {
   for row in pixels.top..pixels.bottom {
-    scan = swath.scan_of(row)
     for column in pixels.left..pixels.right {
-      pixel = row * pass.scanner.columns + column
-      if not pass.has_reading(pixel) { continue }
-      if pass.has_angle(pixel) and swath.footprint(scan, row, column) is some(footprint) {
-        visit(pixel, grid.ellipse(footprint))
-      } else {
-        visit(pixel, none)
+      if scene.ellipse(row, column) is some(ellipse) {
+        block.cells = block.cells.union(ellipse.window(scene.grid.window()))
+        block.placed += 1
+      } else if scene.pass.has_reading(scene.pass.pixel_at(row, column)) {
+        block.skipped += 1
       }
     }
   }
+
+  block
 }
 
 data Heaviest { weight: F64 = 0.0, pixel: Size = 0 }
@@ -109,10 +93,15 @@ fn Sums.slot(self, row: Size, column: Size) -> Int {
   (row - @cells.top) * (@cells.right - @cells.left) + (column - @cells.left)
 }
 
-fn Sums.add_block(edit self, pass: Pass, swath: Swath, grid: Grid, pixels: Window) {
-  each_reading(pass, swath, grid, pixels, (pixel, found) => {
-    if found is some(ellipse) { @add_pixel(pass, pixel, ellipse) }
-  })
+fn Sums.add_block(edit self, scene: Scene, pixels: Window) {
+  proved require scene.has_pixels(pixels)
+
+  for row in pixels.top..pixels.bottom {
+    for column in pixels.left..pixels.right {
+      ellipse = scene.ellipse(row, column) else continue
+      @add_pixel(scene.pass, scene.pass.pixel_at(row, column), ellipse)
+    }
+  }
 }
 
 inline fn Sums.add_pixel(edit self, pass: Pass, pixel: Size, ellipse: Ellipse) {

@@ -81,6 +81,6 @@ test "the size of the tiles makes no difference" {
   sample = bow_tie(41, 40, 10, 31.0)
   grid = Grid { ..polar_grid(50, 1000.0), rows: 37 }
   side = each(1, 7, 64)
-  tiled = sample.lend(pass => resample_in_tiles(pass, grid, side).cells(grid))
+  tiled = sample.lend(pass => resample_in_tiles(Scene.new(pass, grid), side).cells(grid))
   expect tiled == cells_of(sample, grid)
 }
