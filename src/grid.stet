@@ -2,6 +2,7 @@
 
 import ./footprint { Footprint }
 import ./projection { Length, Projection }
+import ./window { Window }
 
 // Square cells on a polar map, numbered row after row from the top left.
 pub data Grid {
@@ -16,28 +17,7 @@ pub data Grid {
 
 pub fn Grid.cell_count(self) -> Size { @columns * @rows }
 
-// The cells from `left` and `top`, up to but not including `right` and `bottom`.
-pub data Window { left: Size, top: Size, right: Size, bottom: Size }
-
 pub fn Grid.window(self) -> Window { Window { left: 0, top: 0, right: @columns, bottom: @rows } }
-
-pub spec fn Window.has(self, row: Int, column: Int) -> Bool {
-  @top <= row < @bottom and @left <= column < @right
-}
-
-pub fn Window.is_empty(self) -> Bool { @left >= @right or @top >= @bottom }
-
-// The smallest window that holds both.
-pub fn Window.union(self, other: Window) -> Window {
-  if other.is_empty() { return self }
-  if @is_empty() { return other }
-  Window {
-    left: min(@left, other.left),
-    top: min(@top, other.top),
-    right: max(@right, other.right),
-    bottom: max(@bottom, other.bottom),
-  }
-}
 
 // A footprint is blurred by a circle of this radius, in cells. It's over half a cell's diagonal, so
 // a pixel that's much smaller than a cell still reaches the center of the one that it's in.

@@ -45,10 +45,3 @@ test "an ellipse has no weight outside its window" (center: [i8; 2], steps: [i8;
     }
   }
 }
-
-test "an empty window adds nothing to a union" {
-  small = Window { left: 2, top: 3, right: 4, bottom: 5 }
-  empty = Window { left: 9, top: 0, right: 9, bottom: 9 }
-  expect small.union(empty) == small and empty.union(small) == small
-  expect small.union(Window { ..empty, left: 8 }) == Window { left: 2, top: 0, right: 9, bottom: 9 }
-}

@@ -1,6 +1,7 @@
 // What the caller supplies for one pass of a satellite, and how steeply each pixel was seen.
 
 import ./projection { Length }
+import ./window { Window }
 
 const mean_earth_radius = 6_371_000.0
 
@@ -94,7 +95,12 @@ pub fn Pass.mismatched_array(self) -> Array? {
 }
 
 pub fn Pass.rows(self) -> Size { @latitudes.size / @scanner.columns }
-pub fn Pass.pixel_at(self, row: Size, column: Size) -> Size { row * @scanner.columns + column }
+
+pub fn Pass.window(self) -> Window {
+  claim if @is_whole() { result.area() == @latitudes.size }
+
+  Window { left: 0, top: 0, right: @scanner.columns, bottom: @rows() }
+}
 
 // Whether the pixel has a brightness in any layer. In a pass of categories alone, every pixel
 // counts.

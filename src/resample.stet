@@ -3,10 +3,11 @@
 // parallel, and the result doesn't depend on their size or on the number of cores.
 
 import parallel
-import ./grid { Ellipse, Grid, Window }
+import ./grid { Ellipse, Grid }
 import ./pass { Angle, Pass }
 import ./scene { Scene }
 import ./tiling { Tiling }
+import ./window { Window }
 
 // A cell that the pass covers, the pixel that weighs most there, and that pixel's angle.
 pub data Hit { cell: Size, pixel: Size, angle: Angle }
@@ -53,7 +54,7 @@ const block_side = 16
 data Block { pixels: Window, cells: Window, placed: Int = 0, skipped: Int = 0 }
 
 fn survey(scene: Scene, pixels: Window) -> Block {
-  proved require scene.has_pixels(pixels)
+  proved require pixels.is_inside(scene.pass.window())
 
   claim result.pixels == pixels
   claim result.cells.right <= scene.grid.columns and result.cells.bottom <= scene.grid.rows
@@ -64,7 +65,7 @@ fn survey(scene: Scene, pixels: Window) -> Block {
       if scene.ellipse(row, column) is some(ellipse) {
         block.cells = block.cells.union(ellipse.window(scene.grid.window()))
         block.placed += 1
-      } else if scene.pass.has_reading(scene.pass.pixel_at(row, column)) {
+      } else if scene.pass.has_reading(scene.pass.window().index(row, column)) {
         block.skipped += 1
       }
     }
@@ -89,17 +90,13 @@ fn Sums.new(cells: Window, layers: Size) -> Sums {
   }
 }
 
-fn Sums.slot(self, row: Size, column: Size) -> Int {
-  (row - @cells.top) * (@cells.right - @cells.left) + (column - @cells.left)
-}
-
 fn Sums.add_block(edit self, scene: Scene, pixels: Window) {
-  proved require scene.has_pixels(pixels)
+  proved require pixels.is_inside(scene.pass.window())
 
   for row in pixels.top..pixels.bottom {
     for column in pixels.left..pixels.right {
       ellipse = scene.ellipse(row, column) else continue
-      @add_pixel(scene.pass, scene.pass.pixel_at(row, column), ellipse)
+      @add_pixel(scene.pass, scene.pass.window().index(row, column), ellipse)
     }
   }
 }
@@ -111,7 +108,7 @@ inline fn Sums.add_pixel(edit self, pass: Pass, pixel: Size, ellipse: Ellipse) {
       weight = ellipse.weight(row, column)
       if weight == 0.0 { continue }
 
-      slot = @slot(row, column)
+      slot = @cells.index(row, column)
       if weight > @heaviest[slot].weight { @heaviest[slot] = Heaviest { weight, pixel } }
       for layer, readings in pass.brightness {
         if not readings[pixel].is_finite() { continue }
@@ -124,14 +121,21 @@ inline fn Sums.add_pixel(edit self, pass: Pass, pixel: Size, ellipse: Ellipse) {
 }
 
 fn Sums.into_patch(self, pass: Pass, grid: Grid) -> Patch {
+  proved require @cells.is_inside(grid.window())
+
   var patch = Patch { hits: [], brightness: List.filled(@layers, List<F32>()) }
   for row in @cells.top..@cells.bottom {
     for column in @cells.left..@cells.right {
-      slot = @slot(row, column)
+      slot = @cells.index(row, column)
       if @heaviest[slot].weight == 0.0 { continue }
 
       pixel = @heaviest[slot].pixel
-      patch.hits.push(Hit { cell: row * grid.columns + column, pixel, angle: pass.angle(pixel) })
+      patch.hits.push(Hit {
+        cell: grid.window().index(row, column),
+        pixel,
+        angle: pass.angle(pixel),
+      })
+
       for layer in 0..@layers {
         mean = @means[slot * @layers + layer]
         patch.brightness[layer].push(

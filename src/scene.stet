@@ -2,7 +2,7 @@
 // order of work, and the claims about resampling are stated in those terms.
 
 import ./footprint { Swath }
-import ./grid { Ellipse, Grid, Window }
+import ./grid { Ellipse, Grid }
 import ./pass { Pass }
 
 pub type Scene { pub readonly pass: Pass, pub readonly grid: Grid, swath: Swath }
@@ -18,18 +18,14 @@ pub fn Scene.new(pass: Pass, grid: Grid) -> Scene {
 
 pub fn Scene.pixel_count(self) -> Size { @pass.latitudes.size }
 
-pub spec fn Scene.has_pixels(self, pixels: Window) -> Bool {
-  pixels.right <= @pass.scanner.columns and pixels.bottom <= @pass.rows()
-}
-
 // A pixel is placed on the grid if it has a reading, a viewing angle and a footprint.
 pub spec fn Scene.placed(self, pixel: Int) -> Ellipse? {
   opaque
 
   if not (0 <= pixel < @pixel_count()) { return none }
   if not (@pass.has_reading(pixel) and @pass.has_angle(pixel)) { return none }
-  columns = @pass.scanner.columns
-  @grid.ellipse(try @swath.footprint(pixel / columns, pixel % columns))
+  pixels = @pass.window()
+  @grid.ellipse(try @swath.footprint(pixels.row_of(pixel), pixels.column_of(pixel)))
 }
 
 // How much the pixel weighs in the cell at this row and column. It reaches the cell if that's
@@ -49,11 +45,11 @@ pub spec fn Scene.weight(self, pixel: Int, row: Int, column: Int) -> F64 {
 
 // The ellipse of the pixel at this row and column of the pass, if it's placed.
 pub inline fn Scene.ellipse(self, row: Size, column: Size) -> Ellipse? {
-  proved require row < @pass.rows(), column < @pass.scanner.columns
+  proved require @pass.window().has(row, column)
 
-  claim identical(result, @placed(@pass.pixel_at(row, column)))
+  claim identical(result, @placed(@pass.window().index(row, column)))
 
-  pixel = @pass.pixel_at(row, column)
+  pixel = @pass.window().index(row, column)
   if not @pass.has_reading(pixel) or not @pass.has_angle(pixel) { return none }
   @grid.ellipse(try @swath.footprint(row, column))
 }

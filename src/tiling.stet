@@ -1,6 +1,6 @@
 // Cuts a rectangle of pixels or cells into squares, so that each is in exactly one.
 
-import ./grid { Window }
+import ./window { Window }
 
 // The squares are numbered row after row. Those at the right and the bottom may be smaller.
 pub data Tiling { columns: Size where it >= 1, rows: Size, side: Size where it >= 1 }
