@@ -1,7 +1,7 @@
 // Keeps, for each cell, the best look that any pass has had at it, and what that pass saw.
 
+import ./coverage { Hit, Patch }
 import ./pass { Angle, Pass }
-import ./resample { Hit, Patch }
 
 // One pass's look at one cell.
 pub data Look { id: Int, time: Moment, angle: Angle }

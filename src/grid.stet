@@ -57,8 +57,25 @@ pub inline fn Grid.ellipse(self, footprint: Footprint) -> Ellipse {
   }
 }
 
+// Whether the cell's center is in the upright box around the ellipse.
+pub spec fn Ellipse.spans(self, row: Int, column: Int) -> Bool {
+  opaque
+
+  first_after(@column - @half_width) <= column < first_after(@column + @half_width)
+    and first_after(@row - @half_height) <= row < first_after(@row + @half_height)
+}
+
+spec fn first_after(place: F64) -> Int { (place + 1.0).to_int_clamped(0, 1 << 56) }
+
 // The part of `limits` that holds every cell whose center is inside the ellipse.
 pub inline fn Ellipse.window(self, limits: Window) -> Window {
+  claim result.is_inside(limits)
+  claim every row: Int {
+    every column: Int {
+      result.has(row, column) == (limits.has(row, column) and @spans(row, column))
+    }
+  }
+
   Window {
     left: (@column - @half_width + 1.0).to_int_clamped(limits.left, limits.right),
     right: (@column + @half_width + 1.0).to_int_clamped(limits.left, limits.right),

@@ -111,7 +111,7 @@ pub fn Pass.has_reading(self, pixel: Size) -> Bool {
 // The satellite's angle from the zenith, seen from the ground, in hundredths of a degree.
 pub type Angle = u16 where it <= 9000
 
-// Whether `angle` has an answer. It's much quicker than working the angle out.
+// Whether the pixel has an angle. It's much quicker than working the angle out.
 pub fn Pass.has_angle(self, pixel: Size) -> Bool {
   match @view {
     :sweep(_) => true
@@ -119,13 +119,13 @@ pub fn Pass.has_angle(self, pixel: Size) -> Bool {
   }
 }
 
-pub fn Pass.angle(self, pixel: Size) -> Angle {
+pub fn Pass.angle(self, pixel: Size) -> Angle? {
   degrees = match @view {
     :sweep(sweep) => sweep.zenith_angle(pixel % @scanner.columns, @scanner.columns)
     :zenith_angles(angles) => F64(angles[pixel])
   }
 
-  u16((degrees * 100.0).round().to_int(0, 9000) else panic("the pixel has no angle"))
+  u16(try (degrees * 100.0).round().to_int(0, 9000))
 }
 
 fn Sweep.zenith_angle(self, column: Size, columns: Size) -> F64 {

@@ -21,7 +21,7 @@ test "MODIS sweeps to 55°, and sees the edge of its swath at 65.5°" {
 test "a higher satellite sees more of a slant at the same mirror angle" {
   low = one_row(:sweep(Sweep { altitude: 705_000.0, half_angle: 55.0 }))
   high = one_row(:sweep(Sweep { altitude: 833_000.0, half_angle: 55.0 }))
-  expect high.angle(1) > low.angle(1)
+  expect high.angle(1) is some(far) and low.angle(1) is some(near) and far > near
 }
 
 test "given angles are rounded to a hundredth of a degree" {

@@ -3,43 +3,41 @@
 // parallel, and the result doesn't depend on their size or on the number of cores.
 
 import parallel
-import ./grid { Ellipse, Grid }
-import ./pass { Angle, Pass }
+import ./coverage { Coverage, Patch }
+import ./grid { Grid }
+import ./pass { Pass }
 import ./scene { Scene }
+import ./sums { Sums }
 import ./tiling { Tiling }
 import ./window { Window }
 
-// A cell that the pass covers, the pixel that weighs most there, and that pixel's angle.
-pub data Hit { cell: Size, pixel: Size, angle: Angle }
-
-// Some of the covered cells. Each layer of brightness has a value for each hit.
-pub data Patch { hits: List<Hit>, brightness: List<List<F32>> }
-
-// Of the pixels that have a reading, those without a footprint or an angle are skipped.
-pub data Coverage { patches: List<Patch>, placed_pixels: Int, skipped_pixels: Int }
-
 pub fn resample(pass: Pass, grid: Grid) -> Coverage {
   proved require pass.is_whole()
+
+  claim result.is_right(Scene.new(pass, grid))
 
   // A tile's sums should fit in a core's cache, and a small grid still needs a tile for each core.
   resample_in_tiles(Scene.new(pass, grid), (max(grid.columns, grid.rows) / 16).clamp(8, 128))
 }
 
 fn resample_in_tiles(scene: Scene, tile_side: Size) -> Coverage {
-  (pass, grid) = (scene.pass, scene.grid)
-  swath_tiling = Tiling { columns: pass.scanner.columns, rows: pass.rows(), side: block_side }
-  blocks = parallel.filled_by(swath_tiling.count(), number => {
-    survey(scene, swath_tiling.square(number))
+  require tile_side >= 1
+
+  claim result.is_right(scene)
+
+  blocks = survey_all(scene)
+  tiling = Tiling { columns: scene.grid.columns, rows: scene.grid.rows, side: tile_side }
+  windows = blocks.map(block => block.cells)
+  reaching = tiling.overlaps(windows)
+  prove every at, block in blocks { block.cells == windows[at] }
+  prove tiling.window() == scene.grid.window()
+  patches = parallel.filled_by(tiling.count(), number => {
+    resample_tile(scene, tiling.square(number), blocks, reaching[number])
   })
 
-  tiling = Tiling { columns: grid.columns, rows: grid.rows, side: tile_side }
-  reaching = tiling.overlaps(blocks.map(block => block.cells))
-  patches = parallel.filled_by(tiling.count(), number => {
-    if reaching[number].is_empty() { return Patch { hits: [], brightness: [] } }
-    var sums = Sums.new(tiling.square(number), pass.brightness.size)
-    for at in reaching[number] { sums.add_block(scene, blocks[at].pixels) }
-    sums.into_patch(pass, grid)
-  })
+  prove every cell in 0..scene.grid.cell_count() {
+    if scene.is_reached(cell) { patches[tiling.number_of(cell)].covers(cell) }
+  }
 
   Coverage {
     patches,
@@ -48,20 +46,93 @@ fn resample_in_tiles(scene: Scene, tile_side: Size) -> Coverage {
   }
 }
 
+// `reaching` has the positions of the blocks that can reach the tile.
+fn resample_tile(scene: Scene, tile: Window, blocks: [Block], reaching: [Size]) -> Patch {
+  spec grid = scene.grid.window()
+  proved require not tile.is_empty(), tile.is_inside(grid), is_survey(blocks, scene)
+  proved require every at in reaching { at < blocks.size }
+  proved require every at, block in blocks {
+    every cell in 0..grid.area() {
+      if grid.is_in(cell, tile) and grid.is_in(cell, block.cells) { reaching.has(at) }
+    }
+  }
+
+  claim result.is_right(scene)
+  claim every cell in 0..grid.area() {
+    if grid.is_in(cell, tile) and scene.is_reached(cell) { result.covers(cell) }
+  }
+
+  if reaching.is_empty() { return Patch { hits: [], brightness: [] } }
+
+  var sums = Sums.new(scene, tile)
+  for done, at in reaching {
+    invariant sums.cells == tile and sums.is_from(scene)
+    invariant every pixel in 0..scene.pixel_count() {
+      if scene.stays_out(pixel, tile) or reaching[..done].has(block_of(scene, pixel)) {
+        sums.has_added(scene, pixel)
+      }
+    }
+
+    sums.add_block(scene, blocks[at].pixels)
+  }
+
+  sums.into_patch(scene)
+}
+
 const block_side = 16
 
 // A square of pixels, and the cells that they can reach.
 data Block { pixels: Window, cells: Window, placed: Int = 0, skipped: Int = 0 }
 
-fn survey(scene: Scene, pixels: Window) -> Block {
-  proved require pixels.is_inside(scene.pass.window())
+fn block_tiling(pass: Pass) -> Tiling {
+  Tiling { columns: pass.scanner.columns, rows: pass.rows(), side: block_side }
+}
 
-  claim result.pixels == pixels
-  claim result.cells.right <= scene.grid.columns and result.cells.bottom <= scene.grid.rows
+spec fn block_of(scene: Scene, pixel: Int) -> Int { block_tiling(scene.pass).number_of(pixel) }
+
+// Whether each pixel is in a block, and reaches only that block's cells.
+spec fn is_survey(blocks: [Block], scene: Scene) -> Bool {
+  (every block in blocks {
+    block.pixels.is_inside(scene.pass.window()) and block.cells.is_inside(scene.grid.window())
+  })
+    and every pixel in 0..scene.pixel_count() {
+      blocks.get(block_of(scene, pixel)) is some(block)
+        and scene.pass.window().is_in(pixel, block.pixels)
+        and scene.stays_in(pixel, block.cells)
+    }
+}
+
+fn survey_all(scene: Scene) -> List<Block> {
+  claim is_survey(result, scene)
+
+  tiling = block_tiling(scene.pass)
+  parallel.filled_by(tiling.count(), number => survey(scene, tiling.square(number)))
+}
+
+fn survey(scene: Scene, pixels: Window) -> Block {
+  spec swath = scene.pass.window()
+  proved require pixels.is_inside(swath)
+
+  claim result.pixels == pixels and result.cells.is_inside(scene.grid.window())
+  claim every pixel in 0..scene.pixel_count() {
+    if swath.is_in(pixel, pixels) { scene.stays_in(pixel, result.cells) }
+  }
 
   var block = Block { pixels, cells: Window { left: 0, top: 0, right: 0, bottom: 0 } }
   for row in pixels.top..pixels.bottom {
+    invariant every pixel in 0..scene.pixel_count() {
+      if swath.is_in(pixel, pixels) and swath.row_of(pixel) < row {
+        scene.stays_in(pixel, block.cells)
+      }
+    }
+
     for column in pixels.left..pixels.right {
+      invariant every pixel in 0..scene.pixel_count() {
+        if swath.is_in(pixel, pixels) and swath.is_before(pixel, row, column) {
+          scene.stays_in(pixel, block.cells)
+        }
+      }
+
       if scene.ellipse(row, column) is some(ellipse) {
         block.cells = block.cells.union(ellipse.window(scene.grid.window()))
         block.placed += 1
@@ -72,78 +143,4 @@ fn survey(scene: Scene, pixels: Window) -> Block {
   }
 
   block
-}
-
-data Heaviest { weight: F64 = 0.0, pixel: Size = 0 }
-data Mean { total: F64 = 0.0, weight: F64 = 0.0 }
-
-// What a tile's cells have received so far. `means` has all of a cell's layers side by side.
-type Sums { cells: Window, layers: Size, heaviest: List<Heaviest>, means: List<Mean> }
-
-fn Sums.new(cells: Window, layers: Size) -> Sums {
-  count = (cells.right - cells.left) * (cells.bottom - cells.top)
-  Sums {
-    cells,
-    layers,
-    heaviest: List.filled(count, Heaviest {}),
-    means: List.filled(count * layers, Mean {}),
-  }
-}
-
-fn Sums.add_block(edit self, scene: Scene, pixels: Window) {
-  proved require pixels.is_inside(scene.pass.window())
-
-  for row in pixels.top..pixels.bottom {
-    for column in pixels.left..pixels.right {
-      ellipse = scene.ellipse(row, column) else continue
-      @add_pixel(scene.pass, scene.pass.window().index(row, column), ellipse)
-    }
-  }
-}
-
-inline fn Sums.add_pixel(edit self, pass: Pass, pixel: Size, ellipse: Ellipse) {
-  window = ellipse.window(@cells)
-  for row in window.top..window.bottom {
-    for column in window.left..window.right {
-      weight = ellipse.weight(row, column)
-      if weight == 0.0 { continue }
-
-      slot = @cells.index(row, column)
-      if weight > @heaviest[slot].weight { @heaviest[slot] = Heaviest { weight, pixel } }
-      for layer, readings in pass.brightness {
-        if not readings[pixel].is_finite() { continue }
-        edit mean = @means[slot * @layers + layer]
-        mean.total += weight * F64(readings[pixel])
-        mean.weight += weight
-      }
-    }
-  }
-}
-
-fn Sums.into_patch(self, pass: Pass, grid: Grid) -> Patch {
-  proved require @cells.is_inside(grid.window())
-
-  var patch = Patch { hits: [], brightness: List.filled(@layers, List<F32>()) }
-  for row in @cells.top..@cells.bottom {
-    for column in @cells.left..@cells.right {
-      slot = @cells.index(row, column)
-      if @heaviest[slot].weight == 0.0 { continue }
-
-      pixel = @heaviest[slot].pixel
-      patch.hits.push(Hit {
-        cell: grid.window().index(row, column),
-        pixel,
-        angle: pass.angle(pixel),
-      })
-
-      for layer in 0..@layers {
-        mean = @means[slot * @layers + layer]
-        patch.brightness[layer].push(
-          if mean.weight > 0.0 { F32(mean.total / mean.weight) } else { F32.nan() }
-        )
-      }
-    }
-  }
-
-  patch
 }

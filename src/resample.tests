@@ -1,3 +1,4 @@
+import ./coverage { Hit }
 import ./projection { Pole }
 import ./samples { Sample, bow_tie, polar_grid }
 

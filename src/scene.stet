@@ -4,6 +4,7 @@
 import ./footprint { Swath }
 import ./grid { Ellipse, Grid }
 import ./pass { Pass }
+import ./window { Window }
 
 pub type Scene { pub readonly pass: Pass, pub readonly grid: Grid, swath: Swath }
   claim @pass.is_whole() and @swath.has_shape_of(@pass)
@@ -22,25 +23,53 @@ pub fn Scene.pixel_count(self) -> Size { @pass.latitudes.size }
 pub spec fn Scene.placed(self, pixel: Int) -> Ellipse? {
   opaque
 
+  claim if result is not none { 0 <= pixel < @pixel_count() and @pass.has_angle(pixel) }
+
   if not (0 <= pixel < @pixel_count()) { return none }
   if not (@pass.has_reading(pixel) and @pass.has_angle(pixel)) { return none }
   pixels = @pass.window()
   @grid.ellipse(try @swath.footprint(pixels.row_of(pixel), pixels.column_of(pixel)))
 }
 
-// How much the pixel weighs in the cell at this row and column. It reaches the cell if that's
-// not 0.
-pub spec fn Scene.weight(self, pixel: Int, row: Int, column: Int) -> F64 {
+// How much the pixel weighs in the cell.
+pub spec fn Scene.weight(self, pixel: Int, cell: Int) -> F64 {
   opaque
 
   claim result >= 0.0
-  claim if result > 0.0 { 0 <= pixel < @pixel_count() and @pass.has_angle(pixel) }
+  claim if @placed(pixel) is none { result == 0.0 }
+  claim if result > 0.0 { 0 <= pixel < @pixel_count() }
 
-  if @placed(pixel) is some(ellipse) and ellipse.window(@grid.window()).has(row, column) {
+  cells = @grid.window()
+  (row, column) = (cells.row_of(cell), cells.column_of(cell))
+  if 0 <= cell < cells.area() and @placed(pixel) is some(ellipse) and ellipse.spans(row, column) {
     ellipse.weight(row, column)
   } else {
     0.0
   }
+}
+
+pub spec fn Scene.reaches(self, pixel: Int, cell: Int) -> Bool { @weight(pixel, cell) > 0.0 }
+
+pub spec fn Scene.is_reached(self, cell: Int) -> Bool {
+  any pixel in 0..@pixel_count() { @reaches(pixel, cell) }
+}
+
+// Whether the pixel reaches no cell outside the window.
+pub spec fn Scene.stays_in(self, pixel: Int, cells: Window) -> Bool {
+  every cell in 0..@grid.cell_count() {
+    if @reaches(pixel, cell) { @grid.window().is_in(cell, cells) }
+  }
+}
+
+// Whether the pixel reaches no cell inside the window.
+pub spec fn Scene.stays_out(self, pixel: Int, cells: Window) -> Bool {
+  every cell in 0..@grid.cell_count() {
+    if @reaches(pixel, cell) { not @grid.window().is_in(cell, cells) }
+  }
+}
+
+pub spec fn Scene.cell_of(self, tile: Window, slot: Int) -> Int {
+  @grid.window().index_of(tile, slot)
 }
 
 // The ellipse of the pixel at this row and column of the pass, if it's placed.

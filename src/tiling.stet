@@ -4,27 +4,35 @@ import ./window { Window }
 
 // The squares are numbered row after row. Those at the right and the bottom may be smaller.
 pub data Tiling { columns: Size where it >= 1, rows: Size, side: Size where it >= 1 }
+  where columns * rows <= 1 << 48
 
 pub fn Tiling.across(self) -> Size { @columns.ceil_div(@side) }
-pub fn Tiling.count(self) -> Int { @across() * @rows.ceil_div(@side) }
 
-pub spec fn Tiling.has(self, row: Int, column: Int) -> Bool {
-  0 <= row < @rows and 0 <= column < @columns
+pub fn Tiling.count(self) -> Size {
+  claim never panics
+
+  @across() * @rows.ceil_div(@side)
 }
 
-// The number of the square that has this row and column.
-pub spec fn Tiling.number_at(self, row: Int, column: Int) -> Int {
-  row / @side * @across() + column / @side
+pub spec fn Tiling.window(self) -> Window {
+  Window { left: 0, top: 0, right: @columns, bottom: @rows }
+}
+
+// The number of the square that has this index of the whole rectangle.
+pub spec fn Tiling.number_of(self, index: Int) -> Int {
+  opaque
+
+  claim if 0 <= index < @window().area() { 0 <= result < @count() }
+
+  @window().row_of(index) / @side * @across() + @window().column_of(index) / @side
 }
 
 pub fn Tiling.square(self, number: Size) -> Window {
   require number < @count()
 
   claim result.left < result.right <= @columns and result.top < result.bottom <= @rows
-  claim every row in 0..@rows {
-    every column in 0..@columns {
-      result.has(row, column) == (@number_at(row, column) == number)
-    }
+  claim every index in 0..@window().area() {
+    @window().is_in(index, result) == (@number_of(index) == number)
   }
 
   (top, left) = (number / @across() * @side, number % @across() * @side)
@@ -40,7 +48,11 @@ pub fn Tiling.overlaps(self, windows: [Window]) -> List<List<Size>> {
     every at in found { at < windows.size }
   }
 
-  claim every at, window in windows { @lists(result, window, at) }
+  claim every at, window in windows {
+    every index in 0..@window().area() {
+      if @window().is_in(index, window) { result[@number_of(index)].has(at) }
+    }
+  }
 
   var lists = List.filled(@count(), List<Size>())
   for at, window in windows {
@@ -53,13 +65,13 @@ pub fn Tiling.overlaps(self, windows: [Window]) -> List<List<Size>> {
 }
 
 // Whether each square that the window overlaps has `at` in its list.
-pub spec fn Tiling.lists(self, lists: [List<Size>], window: Window, at: Int) -> Bool {
+spec fn Tiling.lists(self, lists: [List<Size>], window: Window, at: Int) -> Bool {
   every row in window.top..window.bottom {
     every column in window.left..window.right { @is_listed(lists, row / @side, column / @side, at) }
   }
 }
 
-pub spec fn Tiling.is_listed(self, lists: [List<Size>], down: Int, across: Int, at: Int) -> Bool {
+spec fn Tiling.is_listed(self, lists: [List<Size>], down: Int, across: Int, at: Int) -> Bool {
   lists.get(down * @across() + across) is some(found) and found.has(at)
 }
 

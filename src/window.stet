@@ -58,6 +58,20 @@ pub spec fn Window.column_of(self, index: Int) -> Int {
   if @is_empty() { @left } else { @left + index % (@right - @left) }
 }
 
+// This window's index for the place that has this index in `part`.
+pub spec fn Window.index_of(self, part: Window, index: Int) -> Int {
+  opaque
+
+  claim if part.is_inside(self) and 0 <= index < part.area() {
+    0 <= result < @area()
+      and @row_of(result) == part.row_of(index)
+      and @column_of(result) == part.column_of(index)
+  }
+
+  if not (part.is_inside(self) and 0 <= index < part.area()) { return -1 }
+  (part.row_of(index) - @top) * (@right - @left) + (part.column_of(index) - @left)
+}
+
 // Whether the place with this index is one of this window's, and lies in `part`.
 pub spec fn Window.is_in(self, index: Int, part: Window) -> Bool {
   0 <= index < @area() and part.has(@row_of(index), @column_of(index))

@@ -1,0 +1,40 @@
+// What resampling a pass gives, and what makes that answer right.
+
+import ./pass { Angle }
+import ./scene { Scene }
+
+// A cell that the pass covers, the pixel that weighs most there, and that pixel's angle.
+pub data Hit { cell: Size, pixel: Size, angle: Angle }
+
+// Some of the covered cells. Each layer of brightness has a value for each hit.
+pub data Patch { hits: List<Hit>, brightness: List<List<F32>> }
+
+// Of the pixels that have a reading, those without a footprint or an angle are skipped.
+pub data Coverage { patches: List<Patch>, placed_pixels: Int, skipped_pixels: Int }
+
+// Whether the hit's pixel reaches its cell, none weighs more there, and the angle is that pixel's.
+pub spec fn Hit.is_right(self, scene: Scene) -> Bool {
+  0 <= @cell < scene.grid.cell_count()
+    and scene.reaches(@pixel, @cell)
+    and (every other in 0..scene.pixel_count() {
+      scene.weight(other, @cell) <= scene.weight(@pixel, @cell)
+    })
+    and scene.pass.angle(@pixel) == @angle
+}
+
+pub spec fn Patch.is_right(self, scene: Scene) -> Bool {
+  every hit in @hits { hit.is_right(scene) }
+}
+
+pub spec fn Patch.covers(self, cell: Int) -> Bool {
+  any hit in @hits { hit.cell == cell }
+}
+
+// Whether the cells that are covered are just those that a pixel reaches, each with the right hit.
+pub spec fn Coverage.is_right(self, scene: Scene) -> Bool {
+  (every patch in @patches { patch.is_right(scene) }) and every cell in 0..scene.grid.cell_count() {
+    if scene.is_reached(cell) {
+      any patch in @patches { patch.covers(cell) }
+    }
+  }
+}

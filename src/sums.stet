@@ -1,0 +1,200 @@
+// Adds up the pixels that reach the cells of one tile.
+
+import ./coverage { Hit, Patch }
+import ./grid { Ellipse }
+import ./scene { Scene }
+import ./window { Window }
+
+data Heaviest { weight: F64 = 0.0, pixel: Size = 0 }
+data Mean { total: F64 = 0.0, weight: F64 = 0.0 }
+
+// What a tile's cells have received so far. A slot is a cell's index in the tile. `means` has all
+// of a cell's layers side by side.
+pub type Sums {
+  pub readonly cells: Window,
+  layers: Size,
+  heaviest: List<Heaviest>,
+  means: List<Mean>,
+}
+  claim @heaviest.size == @cells.area() and @means.size == @heaviest.size * @layers
+
+// Whether all that the slots hold came from pixels that reach them.
+pub spec fn Sums.is_from(self, scene: Scene) -> Bool {
+  @cells.is_inside(scene.grid.window())
+    and @layers == scene.pass.brightness.size
+    and every slot, heaviest in @heaviest {
+      heaviest.weight == 0.0
+        or heaviest.weight == scene.weight(heaviest.pixel, scene.cell_of(@cells, slot))
+    }
+}
+
+// Whether the slot has taken account of the pixel.
+spec fn Sums.counts(self, scene: Scene, pixel: Int, slot: Int) -> Bool {
+  0 <= slot < @heaviest.size
+    and @heaviest[slot].weight >= scene.weight(pixel, scene.cell_of(@cells, slot))
+}
+
+pub spec fn Sums.has_added(self, scene: Scene, pixel: Int) -> Bool {
+  every slot in 0..@heaviest.size { @counts(scene, pixel, slot) }
+}
+
+pub fn Sums.new(scene: Scene, cells: Window) -> Sums {
+  proved require not cells.is_empty(), cells.is_inside(scene.grid.window())
+
+  claim result.cells == cells and result.is_from(scene)
+  claim every pixel in 0..scene.pixel_count() {
+    if scene.stays_out(pixel, cells) { result.has_added(scene, pixel) }
+  }
+
+  count = (cells.right - cells.left) * (cells.bottom - cells.top)
+  layers = scene.pass.brightness.size
+  Sums {
+    cells,
+    layers,
+    heaviest: List.filled(count, Heaviest {}),
+    means: List.filled(count * layers, Mean {}),
+  }
+}
+
+pub fn Sums.add_block(edit self, scene: Scene, pixels: Window) {
+  proved require @is_from(scene), pixels.is_inside(scene.pass.window())
+
+  claim @cells == old @cells and @is_from(scene)
+  claim every pixel in 0..scene.pixel_count() {
+    if (old self).has_added(scene, pixel) or scene.pass.window().is_in(pixel, pixels) {
+      @has_added(scene, pixel)
+    }
+  }
+
+  spec swath = scene.pass.window()
+  for row in pixels.top..pixels.bottom {
+    invariant @cells == old @cells and @is_from(scene)
+    invariant every pixel in 0..scene.pixel_count() {
+      if (old self).has_added(scene, pixel)
+          or (swath.is_in(pixel, pixels) and swath.row_of(pixel) < row) {
+        @has_added(scene, pixel)
+      }
+    }
+
+    for column in pixels.left..pixels.right {
+      invariant @cells == old @cells and @is_from(scene)
+      invariant every pixel in 0..scene.pixel_count() {
+        if (old self).has_added(scene, pixel)
+            or (swath.is_in(pixel, pixels) and swath.is_before(pixel, row, column)) {
+          @has_added(scene, pixel)
+        }
+      }
+
+      ellipse = scene.ellipse(row, column) else continue
+      @add_pixel(scene, scene.pass.window().index(row, column), ellipse)
+    }
+  }
+}
+
+inline fn Sums.add_pixel(edit self, scene: Scene, pixel: Size, ellipse: Ellipse) {
+  proved require @is_from(scene), identical(scene.placed(pixel), some(ellipse))
+
+  claim @cells == old @cells and @is_from(scene)
+  claim @has_added(scene, pixel)
+  claim every other in 0..scene.pixel_count() {
+    if (old self).has_added(scene, other) { @has_added(scene, other) }
+  }
+
+  window = ellipse.window(@cells)
+  for row in window.top..window.bottom {
+    invariant @cells == old @cells and @is_from(scene)
+    invariant every other in 0..scene.pixel_count() {
+      if (old self).has_added(scene, other) { @has_added(scene, other) }
+    }
+
+    invariant every slot in 0..@heaviest.size {
+      if @cells.row_of(slot) < row or not @cells.is_in(slot, window) { @counts(scene, pixel, slot) }
+    }
+
+    for column in window.left..window.right {
+      invariant @cells == old @cells and @is_from(scene)
+      invariant every other in 0..scene.pixel_count() {
+        if (old self).has_added(scene, other) { @has_added(scene, other) }
+      }
+
+      invariant every slot in 0..@heaviest.size {
+        if @cells.is_before(slot, row, column) or not @cells.is_in(slot, window) {
+          @counts(scene, pixel, slot)
+        }
+      }
+
+      @add_weight(scene, pixel, @cells.index(row, column), ellipse.weight(row, column))
+    }
+  }
+}
+
+inline fn Sums.add_weight(edit self, scene: Scene, pixel: Size, slot: Size, weight: F64) {
+  proved require @is_from(scene), slot < @heaviest.size
+  proved require weight == scene.weight(pixel, scene.cell_of(@cells, slot))
+
+  claim @cells == old @cells and @is_from(scene)
+  claim @counts(scene, pixel, slot)
+  claim every other in 0..scene.pixel_count() {
+    every at in 0..@heaviest.size {
+      if (old self).counts(scene, other, at) { @counts(scene, other, at) }
+    }
+  }
+
+  if weight == 0.0 { return }
+
+  if weight > @heaviest[slot].weight { @heaviest[slot] = Heaviest { weight, pixel } }
+  for layer, readings in scene.pass.brightness {
+    if not readings[pixel].is_finite() { continue }
+    edit mean = @means[slot * @layers + layer]
+    mean.total += weight * F64(readings[pixel])
+    mean.weight += weight
+  }
+}
+
+pub fn Sums.into_patch(self, scene: Scene) -> Patch {
+  proved require @is_from(scene)
+  proved require every pixel in 0..scene.pixel_count() { @has_added(scene, pixel) }
+
+  claim result.is_right(scene)
+  claim every cell in 0..scene.grid.cell_count() {
+    if scene.grid.window().is_in(cell, @cells) and scene.is_reached(cell) { result.covers(cell) }
+  }
+
+  grid = scene.grid.window()
+  var patch = Patch { hits: [], brightness: List.filled(@layers, List<F32>()) }
+  for row in @cells.top..@cells.bottom {
+    invariant patch.is_right(scene)
+    invariant every cell in 0..grid.area() {
+      if grid.is_in(cell, @cells) and grid.row_of(cell) < row and scene.is_reached(cell) {
+        patch.covers(cell)
+      }
+    }
+
+    for column in @cells.left..@cells.right {
+      invariant patch.is_right(scene)
+      invariant every cell in 0..grid.area() {
+        if grid.is_in(cell, @cells)
+            and grid.is_before(cell, row, column)
+            and scene.is_reached(cell) {
+          patch.covers(cell)
+        }
+      }
+
+      (slot, cell) = (@cells.index(row, column), grid.index(row, column))
+      prove cell == scene.cell_of(@cells, slot)
+      if @heaviest[slot].weight == 0.0 { continue }
+
+      pixel = @heaviest[slot].pixel
+      angle = scene.pass.angle(pixel) else panic("the pixel has no angle")
+      patch.hits.push(Hit { cell, pixel, angle })
+      for layer in 0..@layers {
+        mean = @means[slot * @layers + layer]
+        patch.brightness[layer].push(
+          if mean.weight > 0.0 { F32(mean.total / mean.weight) } else { F32.nan() }
+        )
+      }
+    }
+  }
+
+  patch
+}
