@@ -22,8 +22,34 @@ pub spec fn Hit.is_right(self, scene: Scene) -> Bool {
     and scene.pass.angle(@pixel) == @angle
 }
 
+// Whether the value lies between two readings that reach the cell, or is NaN because none does.
+pub spec fn is_right_brightness(value: F32, scene: Scene, layer: Int, cell: Int) -> Bool {
+  opaque
+
+  pixels = scene.pixel_count()
+  if value.is_nan() {
+    every pixel in 0..pixels { scene.reading(layer, pixel, cell) is none }
+  } else {
+    (any pixel in 0..pixels {
+      scene.reading(layer, pixel, cell) is some(dark) and dark <= value
+    })
+      and (any pixel in 0..pixels {
+        scene.reading(layer, pixel, cell) is some(bright) and value <= bright
+      })
+  }
+}
+
 pub spec fn Patch.is_right(self, scene: Scene) -> Bool {
-  every hit in @hits { hit.is_right(scene) }
+  (every hit in @hits { hit.is_right(scene) })
+    and @brightness.size == scene.pass.brightness.size
+    and every layer, values in @brightness {
+      values.size == @hits.size
+        and every at, value in values { is_right_brightness(value, scene, layer, @hits[at].cell) }
+    }
+}
+
+pub fn Patch.empty(layers: Size) -> Patch {
+  Patch { hits: [], brightness: List.filled(layers, List<F32>()) }
 }
 
 pub spec fn Patch.covers(self, cell: Int) -> Bool {

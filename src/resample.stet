@@ -62,7 +62,7 @@ fn resample_tile(scene: Scene, tile: Window, blocks: [Block], reaching: [Size]) 
     if grid.is_in(cell, tile) and scene.is_reached(cell) { result.covers(cell) }
   }
 
-  if reaching.is_empty() { return Patch { hits: [], brightness: [] } }
+  if reaching.is_empty() { return Patch.empty(scene.pass.brightness.size) }
 
   var sums = Sums.new(scene, tile)
   for done, at in reaching {

@@ -54,6 +54,13 @@ pub spec fn Scene.is_reached(self, cell: Int) -> Bool {
   any pixel in 0..@pixel_count() { @reaches(pixel, cell) }
 }
 
+// What the pixel brings to the cell in a layer of brightness. It's none unless the pixel reaches
+// the cell, and its reading is a finite number.
+pub spec fn Scene.reading(self, layer: Int, pixel: Int, cell: Int) -> F32? {
+  value = try @pass.brightness.get(layer)?.get(pixel)
+  if @reaches(pixel, cell) and value.is_finite() { value } else { none }
+}
+
 // Whether the pixel reaches no cell outside the window.
 pub spec fn Scene.stays_in(self, pixel: Int, cells: Window) -> Bool {
   every cell in 0..@grid.cell_count() {

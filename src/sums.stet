@@ -1,12 +1,12 @@
 // Adds up the pixels that reach the cells of one tile.
 
-import ./coverage { Hit, Patch }
+import ./coverage { Hit, Patch, is_right_brightness }
 import ./grid { Ellipse }
+import ./mean { Mean }
 import ./scene { Scene }
 import ./window { Window }
 
 data Heaviest { weight: F64 = 0.0, pixel: Size = 0 }
-data Mean { total: F64 = 0.0, weight: F64 = 0.0 }
 
 // What a tile's cells have received so far. A slot is a cell's index in the tile. `means` has all
 // of a cell's layers side by side.
@@ -18,20 +18,29 @@ pub type Sums {
 }
   claim @heaviest.size == @cells.area() and @means.size == @heaviest.size * @layers
 
+spec fn Sums.mean(self, slot: Int, layer: Int) -> Mean {
+  @means.get(slot * @layers + layer) else Mean.new()
+}
+
 // Whether all that the slots hold came from pixels that reach them.
 pub spec fn Sums.is_from(self, scene: Scene) -> Bool {
   @cells.is_inside(scene.grid.window())
     and @layers == scene.pass.brightness.size
     and every slot, heaviest in @heaviest {
-      heaviest.weight == 0.0
-        or heaviest.weight == scene.weight(heaviest.pixel, scene.cell_of(@cells, slot))
+      cell = scene.cell_of(@cells, slot)
+      (heaviest.weight == 0.0 or heaviest.weight == scene.weight(heaviest.pixel, cell))
+        and every layer in 0..@layers { @mean(slot, layer).is_from(scene, layer, cell) }
     }
 }
 
 // Whether the slot has taken account of the pixel.
 spec fn Sums.counts(self, scene: Scene, pixel: Int, slot: Int) -> Bool {
+  cell = scene.cell_of(@cells, slot)
   0 <= slot < @heaviest.size
-    and @heaviest[slot].weight >= scene.weight(pixel, scene.cell_of(@cells, slot))
+    and @heaviest[slot].weight >= scene.weight(pixel, cell)
+    and every layer in 0..@layers {
+      if scene.reading(layer, pixel, cell) is not none { not @mean(slot, layer).is_empty() }
+    }
 }
 
 pub spec fn Sums.has_added(self, scene: Scene, pixel: Int) -> Bool {
@@ -52,7 +61,7 @@ pub fn Sums.new(scene: Scene, cells: Window) -> Sums {
     cells,
     layers,
     heaviest: List.filled(count, Heaviest {}),
-    means: List.filled(count * layers, Mean {}),
+    means: List.filled(count * layers, Mean.new()),
   }
 }
 
@@ -144,10 +153,26 @@ inline fn Sums.add_weight(edit self, scene: Scene, pixel: Size, slot: Size, weig
 
   if weight > @heaviest[slot].weight { @heaviest[slot] = Heaviest { weight, pixel } }
   for layer, readings in scene.pass.brightness {
+    invariant every at in 0..@heaviest.size {
+      every other in 0..@layers {
+        identical(@mean(at, other), (old self).mean(at, other))
+          or (at == slot and other < layer and not @mean(at, other).is_empty())
+      }
+    }
+
+    invariant every other in 0..@layers {
+      @mean(slot, other).is_from(scene, other, scene.cell_of(@cells, slot))
+    }
+
+    invariant every other in 0..layer {
+      if scene.reading(other, pixel, scene.cell_of(@cells, slot)) is not none {
+        not @mean(slot, other).is_empty()
+      }
+    }
+
     if not readings[pixel].is_finite() { continue }
-    edit mean = @means[slot * @layers + layer]
-    mean.total += weight * F64(readings[pixel])
-    mean.weight += weight
+    prove scene.reading(layer, pixel, scene.cell_of(@cells, slot)) == readings[pixel]
+    @means[slot * @layers + layer].add(readings[pixel], weight)
   }
 }
 
@@ -161,7 +186,7 @@ pub fn Sums.into_patch(self, scene: Scene) -> Patch {
   }
 
   grid = scene.grid.window()
-  var patch = Patch { hits: [], brightness: List.filled(@layers, List<F32>()) }
+  var patch = Patch.empty(@layers)
   for row in @cells.top..@cells.bottom {
     invariant patch.is_right(scene)
     invariant every cell in 0..grid.area() {
@@ -184,17 +209,32 @@ pub fn Sums.into_patch(self, scene: Scene) -> Patch {
       prove cell == scene.cell_of(@cells, slot)
       if @heaviest[slot].weight == 0.0 { continue }
 
-      pixel = @heaviest[slot].pixel
-      angle = scene.pass.angle(pixel) else panic("the pixel has no angle")
-      patch.hits.push(Hit { cell, pixel, angle })
-      for layer in 0..@layers {
-        mean = @means[slot * @layers + layer]
-        patch.brightness[layer].push(
-          if mean.weight > 0.0 { F32(mean.total / mean.weight) } else { F32.nan() }
-        )
-      }
+      @add_hit(edit patch, scene, slot, cell)
     }
   }
 
   patch
+}
+
+inline fn Sums.add_hit(self, edit patch: Patch, scene: Scene, slot: Size, cell: Size) {
+  proved require @is_from(scene), patch.is_right(scene)
+  proved require slot < @heaviest.size,
+    cell == scene.cell_of(@cells, slot),
+    @heaviest[slot].weight != 0.0
+  proved require every pixel in 0..scene.pixel_count() { @counts(scene, pixel, slot) }
+
+  claim patch.is_right(scene)
+  claim patch.hits.last() is some(hit) and hit.cell == cell and patch.hits == old patch.hits + [hit]
+
+  pixel = @heaviest[slot].pixel
+  angle = scene.pass.angle(pixel) else panic("the pixel has no angle")
+  patch.hits.push(Hit { cell, pixel, angle })
+  for layer, edit values in patch.brightness {
+    value = @means[slot * @layers + layer].value()
+    prove is_right_brightness(value, scene, layer, cell) by {
+      unfold is_right_brightness(value, scene, layer, cell)
+    }
+
+    values.push(value)
+  }
 }
