@@ -64,3 +64,8 @@ pub spec fn Coverage.is_right(self, scene: Scene) -> Bool {
     }
   }
 }
+
+pub spec fn Coverage.counts_pixels_of(self, scene: Scene) -> Bool {
+  @placed_pixels == scene.placed_pixels().count(is_placed => is_placed)
+    and @skipped_pixels == scene.skipped_pixels().count(is_skipped => is_skipped)
+}

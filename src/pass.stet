@@ -105,6 +105,10 @@ pub fn Pass.window(self) -> Window {
 // Whether the pixel has a brightness in any layer. In a pass of categories alone, every pixel
 // counts.
 pub fn Pass.has_reading(self, pixel: Size) -> Bool {
+  proved require @is_whole(), pixel < @latitudes.size
+
+  claim never panics
+
   @brightness.is_empty() or @brightness.any(layer => layer[pixel].is_finite())
 }
 
@@ -113,6 +117,10 @@ pub type Angle = u16 where it <= 9000
 
 // Whether the pixel has an angle. It's much quicker than working the angle out.
 pub fn Pass.has_angle(self, pixel: Size) -> Bool {
+  proved require @is_whole(), pixel < @latitudes.size
+
+  claim never panics
+
   match @view {
     :sweep(_) => true
     :zenith_angles(angles) => 0.0 <= angles[pixel] <= 90.0

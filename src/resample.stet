@@ -3,6 +3,7 @@
 // parallel, and the result doesn't depend on their size or on the number of cores.
 
 import parallel
+import ./counting { count_before, count_ends, count_in, count_steps, squares_add_up }
 import ./coverage { Coverage, Patch }
 import ./grid { Grid }
 import ./pass { Pass }
@@ -15,6 +16,7 @@ pub fn resample(pass: Pass, grid: Grid) -> Coverage {
   proved require pass.is_whole()
 
   claim result.is_right(Scene.new(pass, grid))
+  claim result.counts_pixels_of(Scene.new(pass, grid))
 
   // A tile's sums should fit in a core's cache, and a small grid still needs a tile for each core.
   resample_in_tiles(Scene.new(pass, grid), (max(grid.columns, grid.rows) / 16).clamp(8, 128))
@@ -24,13 +26,37 @@ fn resample_in_tiles(scene: Scene, tile_side: Size) -> Coverage {
   require tile_side >= 1
 
   claim result.is_right(scene)
+  claim result.counts_pixels_of(scene)
 
   blocks = survey_all(scene)
-  tiling = Tiling { columns: scene.grid.columns, rows: scene.grid.rows, side: tile_side }
+  Coverage {
+    patches: resample_tiles(scene, tile_side, blocks),
+    placed_pixels: blocks.sum(block => block.placed),
+    skipped_pixels: blocks.sum(block => block.skipped),
+  }
+}
+
+fn resample_tiles(scene: Scene, side: Size, blocks: [Block]) -> List<Patch> {
+  proved require side >= 1, is_survey(blocks, scene)
+
+  claim every patch in result { patch.is_right(scene) }
+  claim every cell in 0..scene.grid.cell_count() {
+    if scene.is_reached(cell) {
+      any patch in result { patch.covers(cell) }
+    }
+  }
+
+  tiling = Tiling { columns: scene.grid.columns, rows: scene.grid.rows, side }
   windows = blocks.map(block => block.cells)
   reaching = tiling.overlaps(windows)
   prove every at, block in blocks { block.cells == windows[at] }
   prove tiling.window() == scene.grid.window()
+  prove every number, found in reaching {
+    has_all_reaching(found, blocks, scene, tiling.square(number))
+  } by {
+    unfold has_all_reaching(found, blocks, scene, tiling.square(number))
+  }
+
   patches = parallel.filled_by(tiling.count(), number => {
     resample_tile(scene, tiling.square(number), blocks, reaching[number])
   })
@@ -39,29 +65,32 @@ fn resample_in_tiles(scene: Scene, tile_side: Size) -> Coverage {
     if scene.is_reached(cell) { patches[tiling.number_of(cell)].covers(cell) }
   }
 
-  Coverage {
-    patches,
-    placed_pixels: blocks.sum(block => block.placed),
-    skipped_pixels: blocks.sum(block => block.skipped),
+  patches
+}
+
+// Whether `found` has positions of blocks, among them all that can reach the tile.
+spec fn has_all_reaching(found: [Size], blocks: [Block], scene: Scene, tile: Window) -> Bool {
+  opaque
+
+  grid = scene.grid.window()
+  (every at in found { at < blocks.size }) and every at, block in blocks {
+    every cell in 0..grid.area() {
+      if grid.is_in(cell, tile) and grid.is_in(cell, block.cells) { found.has(at) }
+    }
   }
 }
 
-// `reaching` has the positions of the blocks that can reach the tile.
 fn resample_tile(scene: Scene, tile: Window, blocks: [Block], reaching: [Size]) -> Patch {
   spec grid = scene.grid.window()
   proved require not tile.is_empty(), tile.is_inside(grid), is_survey(blocks, scene)
-  proved require every at in reaching { at < blocks.size }
-  proved require every at, block in blocks {
-    every cell in 0..grid.area() {
-      if grid.is_in(cell, tile) and grid.is_in(cell, block.cells) { reaching.has(at) }
-    }
-  }
+  proved require has_all_reaching(reaching, blocks, scene, tile)
 
   claim result.is_right(scene)
   claim every cell in 0..grid.area() {
     if grid.is_in(cell, tile) and scene.is_reached(cell) { result.covers(cell) }
   }
 
+  proof unfold has_all_reaching(reaching, blocks, scene, tile)
   if reaching.is_empty() { return Patch.empty(scene.pass.brightness.size) }
 
   var sums = Sums.new(scene, tile)
@@ -104,22 +133,42 @@ spec fn is_survey(blocks: [Block], scene: Scene) -> Bool {
 
 fn survey_all(scene: Scene) -> List<Block> {
   claim is_survey(result, scene)
+  claim result.sum(block => block.placed) == scene.placed_pixels().count(is_placed => is_placed)
+  claim result.sum(block => block.skipped) == scene.skipped_pixels().count(is_skipped => is_skipped)
 
   tiling = block_tiling(scene.pass)
-  parallel.filled_by(tiling.count(), number => survey(scene, tiling.square(number)))
+  blocks = parallel.filled_by(tiling.count(), number => survey(scene, tiling.square(number)))
+  proof {
+    squares_add_up(tiling, scene.placed_pixels(), blocks.map(block => block.placed))
+    squares_add_up(tiling, scene.skipped_pixels(), blocks.map(block => block.skipped))
+  }
+
+  blocks
 }
 
 fn survey(scene: Scene, pixels: Window) -> Block {
   spec swath = scene.pass.window()
-  proved require pixels.is_inside(swath)
+  spec placed = scene.placed_pixels()
+  spec skipped = scene.skipped_pixels()
+  proved require not pixels.is_empty(), pixels.is_inside(swath)
 
   claim result.pixels == pixels and result.cells.is_inside(scene.grid.window())
   claim every pixel in 0..scene.pixel_count() {
     if swath.is_in(pixel, pixels) { scene.stays_in(pixel, result.cells) }
   }
 
+  claim result.placed == count_in(swath, placed, pixels)
+  claim result.skipped == count_in(swath, skipped, pixels)
+
+  proof {
+    count_ends(swath, placed, pixels)
+    count_ends(swath, skipped, pixels)
+  }
+
   var block = Block { pixels, cells: Window { left: 0, top: 0, right: 0, bottom: 0 } }
   for row in pixels.top..pixels.bottom {
+    invariant block.placed == count_before(swath, placed, pixels, row, pixels.left)
+    invariant block.skipped == count_before(swath, skipped, pixels, row, pixels.left)
     invariant every pixel in 0..scene.pixel_count() {
       if swath.is_in(pixel, pixels) and swath.row_of(pixel) < row {
         scene.stays_in(pixel, block.cells)
@@ -127,10 +176,17 @@ fn survey(scene: Scene, pixels: Window) -> Block {
     }
 
     for column in pixels.left..pixels.right {
+      invariant block.placed == count_before(swath, placed, pixels, row, column)
+      invariant block.skipped == count_before(swath, skipped, pixels, row, column)
       invariant every pixel in 0..scene.pixel_count() {
         if swath.is_in(pixel, pixels) and swath.is_before(pixel, row, column) {
           scene.stays_in(pixel, block.cells)
         }
+      }
+
+      proof {
+        count_steps(swath, placed, pixels, row, column)
+        count_steps(swath, skipped, pixels, row, column)
       }
 
       if scene.ellipse(row, column) is some(ellipse) {

@@ -31,6 +31,16 @@ pub spec fn Scene.placed(self, pixel: Int) -> Ellipse? {
   @grid.ellipse(try @swath.footprint(pixels.row_of(pixel), pixels.column_of(pixel)))
 }
 
+// For each pixel, whether it's placed.
+pub spec fn Scene.placed_pixels(self) -> [Bool] {
+  range_list(0, @pixel_count()).map(pixel => @placed(pixel) is not none)
+}
+
+// For each pixel, whether it has a reading and yet isn't placed.
+pub spec fn Scene.skipped_pixels(self) -> [Bool] {
+  range_list(0, @pixel_count()).map(pixel => @pass.has_reading(pixel) and @placed(pixel) is none)
+}
+
 // How much the pixel weighs in the cell.
 pub spec fn Scene.weight(self, pixel: Int, cell: Int) -> F64 {
   opaque
