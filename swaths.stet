@@ -4,6 +4,7 @@ import ./src/composite { Composite }
 import ./src/grid { Grid }
 import ./src/pass { Array, Pass }
 import ./src/resample { resample }
+import ./src/scene { Scene }
 
 // Why a pass was refused.
 pub type Problem =
@@ -62,6 +63,7 @@ export fn Mosaic.new(grid: Grid, brightness_layers: Size, category_layers: Size)
 // than the pass that's there. A tie goes to the newer pass, and then to the higher id. If the pass
 // is refused, the map is left as it was.
 export fn Mosaic.add(edit self, pass: Pass) -> Report fails Problem {
+  spec scene = Scene.new(pass, old @grid)
   spec spread = resample(pass, old @grid)
 
   // The best look wins each cell, and brings all of its layers with it.
@@ -95,9 +97,15 @@ export fn Mosaic.add(edit self, pass: Pass) -> Report fails Problem {
     }
   }
 
+  claim if succeeds {
+    result.skipped_pixels == scene.skipped_pixels().count(is_skipped => is_skipped)
+      and result.covered_cells == scene.reached_cells().count(is_reached => is_reached)
+      and result.won_cells == @composite.cells_of(pass.id)
+  }
+
   claim fails
     == ((old self).refusal(pass) is not none
-      or (spread.placed_pixels == 0 and spread.skipped_pixels > 0))
+      or (not scene.placed_pixels().has(true) and scene.skipped_pixels().has(true)))
   claim if fails Problem(problem) { problem == ((old self).refusal(pass) else :nothing_placed) }
   claim if fails { identical(self, old self) }
 

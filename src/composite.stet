@@ -1,6 +1,6 @@
 // Keeps, for each cell, the best look that any pass has had at it, and what that pass saw.
 
-import ./coverage { Hit, Patch }
+import ./coverage { Hit, Patch, have_no_repeats }
 import ./pass { Angle, Pass }
 
 // One pass's look at one cell.
@@ -100,6 +100,15 @@ pub fn Composite.category_at(self, layer: Size, cell: Size) -> u8? {
   if @holders[cell] is none { none } else { @categories[layer][cell] }
 }
 
+pub spec fn Composite.names(self, cell: Int, id: Int) -> Bool {
+  0 <= cell < @cell_count() and @look(cell)?.id == id
+}
+
+// How many cells name this pass.
+pub spec fn Composite.cells_of(self, id: Int) -> Int {
+  range_list(0, @cell_count()).count(cell => @names(cell, id))
+}
+
 // Whether the cell is held by a look that's at least as good as this one.
 pub spec fn Composite.matches_or_beats(self, cell: Int, look: Look) -> Bool {
   0 <= cell < @cell_count() and @look(cell) is some(held) and held.is_as_good_as(look)
@@ -168,18 +177,34 @@ pub spec fn Composite.misses_nothing(self, pass: Pass, patches: [Patch]) -> Bool
 // Gives the pass each cell of its patches where it has the best look so far. Returns how many.
 pub fn Composite.overlay(edit self, pass: Pass, patches: [Patch]) -> Int {
   require not @has_pass(pass.id)
+  proved require have_no_repeats(patches)
 
   claim @draws_on(old self, pass, patches)
   claim @misses_nothing(pass, patches)
   claim every id: Int { @has_pass(id) == (id == pass.id or (old self).has_pass(id)) }
+  claim result == @cells_of(pass.id)
 
   @stamps.push(Stamp { id: pass.id, time: pass.time })
 
   var won = 0
   for which, patch in patches {
+    invariant won == @cells_of(pass.id)
+    invariant every cell in 0..@cell_count() {
+      if @names(cell, pass.id) {
+        any earlier in 0..which { patches[earlier].covers(cell) }
+      }
+    }
+
     for at in 0..patch.hits.size {
       invariant @draws_on(old self, pass, patches)
       invariant @misses_nothing(pass, patches[..which])
+      invariant won == @cells_of(pass.id)
+      invariant every cell in 0..@cell_count() {
+        if @names(cell, pass.id) {
+          (any earlier in 0..which { patches[earlier].covers(cell) })
+            or any earlier in 0..at { patch.hits[earlier].cell == cell }
+        }
+      }
 
       if @offer_hit(pass, patch, at) { won += 1 }
     }
@@ -198,6 +223,9 @@ fn Composite.offer_hit(edit self, pass: Pass, patch: Patch, at: Size) -> Bool {
   claim result == not (old self).matches_or_beats(target, look_of(pass, patch.hits[at]))
   claim if result { @shows_hit(target, pass, patch, at) } else { identical(self, old self) }
   claim every cell in 0..@cell_count() { cell == target or @keeps(old self, cell) }
+  claim if result and not (old self).names(target, pass.id) {
+    @cells_of(pass.id) == (old self).cells_of(pass.id) + 1
+  }
 
   hit = patch.hits[at]
   offered = Look { id: pass.id, time: pass.time, angle: hit.angle }
@@ -206,5 +234,11 @@ fn Composite.offer_hit(edit self, pass: Pass, patch: Patch, at: Size) -> Bool {
   @holders[hit.cell] = Holder { pass: u32(@stamps.size - 1), angle: hit.angle }
   for layer, edit values in @brightness { values[hit.cell] = patch.brightness[layer][at] }
   for layer, edit values in @categories { values[hit.cell] = pass.categories[layer][hit.pixel] }
+  proof count_differs_at(
+    range_list(0, @cell_count()),
+    target,
+    cell => @names(cell, pass.id),
+    cell => (old self).names(cell, pass.id),
+  )
   true
 }

@@ -1,7 +1,9 @@
 // What resampling a pass gives, and what makes that answer right.
 
+import ./counting { count_in }
 import ./pass { Angle }
 import ./scene { Scene }
+import ./window { Window }
 
 // A cell that the pass covers, the pixel that weighs most there, and that pixel's angle.
 pub data Hit { cell: Size, pixel: Size, angle: Angle }
@@ -56,13 +58,43 @@ pub spec fn Patch.covers(self, cell: Int) -> Bool {
   any hit in @hits { hit.cell == cell }
 }
 
-// Whether the cells that are covered are just those that a pixel reaches, each with the right hit.
-pub spec fn Coverage.is_right(self, scene: Scene) -> Bool {
-  (every patch in @patches { patch.is_right(scene) }) and every cell in 0..scene.grid.cell_count() {
-    if scene.is_reached(cell) {
-      any patch in @patches { patch.covers(cell) }
+pub spec fn Patch.has_no_repeats(self) -> Bool {
+  every at, hit in @hits {
+    every earlier in 0..at { @hits[earlier].cell != hit.cell }
+  }
+}
+
+// Whether the patch has one hit for each cell of the tile that a pixel reaches, and no others.
+pub spec fn Patch.fills(self, tile: Window, scene: Scene) -> Bool {
+  grid = scene.grid.window()
+  @has_no_repeats()
+    and @hits.size == count_in(grid, scene.reached_cells(), tile)
+    and (every hit in @hits { grid.is_in(hit.cell, tile) })
+    and every cell in 0..grid.area() {
+      if grid.is_in(cell, tile) and scene.is_reached(cell) { @covers(cell) }
+    }
+}
+
+// Whether no cell has two hits.
+pub spec fn have_no_repeats(patches: [Patch]) -> Bool {
+  every which, patch in patches {
+    patch.has_no_repeats() and every earlier in 0..which {
+      every hit in patch.hits { not patches[earlier].covers(hit.cell) }
     }
   }
+}
+
+// Whether each cell that a pixel reaches has one hit, which is right, and no other cell has any.
+pub spec fn are_right(patches: [Patch], scene: Scene) -> Bool {
+  (every patch in patches { patch.is_right(scene) })
+    and have_no_repeats(patches)
+    and patches.sum(patch => patch.hits.size)
+      == scene.reached_cells().count(is_reached => is_reached)
+    and every cell in 0..scene.grid.cell_count() {
+      if scene.is_reached(cell) {
+        any patch in patches { patch.covers(cell) }
+      }
+    }
 }
 
 pub spec fn Coverage.counts_pixels_of(self, scene: Scene) -> Bool {

@@ -4,7 +4,7 @@
 
 import parallel
 import ./counting { count_before, count_ends, count_in, count_steps, squares_add_up }
-import ./coverage { Coverage, Patch }
+import ./coverage { Coverage, Patch, are_right }
 import ./grid { Grid }
 import ./pass { Pass }
 import ./scene { Scene }
@@ -15,7 +15,7 @@ import ./window { Window }
 pub fn resample(pass: Pass, grid: Grid) -> Coverage {
   proved require pass.is_whole()
 
-  claim result.is_right(Scene.new(pass, grid))
+  claim are_right(result.patches, Scene.new(pass, grid))
   claim result.counts_pixels_of(Scene.new(pass, grid))
 
   // A tile's sums should fit in a core's cache, and a small grid still needs a tile for each core.
@@ -25,7 +25,7 @@ pub fn resample(pass: Pass, grid: Grid) -> Coverage {
 fn resample_in_tiles(scene: Scene, tile_side: Size) -> Coverage {
   require tile_side >= 1
 
-  claim result.is_right(scene)
+  claim are_right(result.patches, scene)
   claim result.counts_pixels_of(scene)
 
   blocks = survey_all(scene)
@@ -39,12 +39,7 @@ fn resample_in_tiles(scene: Scene, tile_side: Size) -> Coverage {
 fn resample_tiles(scene: Scene, side: Size, blocks: [Block]) -> List<Patch> {
   proved require side >= 1, is_survey(blocks, scene)
 
-  claim every patch in result { patch.is_right(scene) }
-  claim every cell in 0..scene.grid.cell_count() {
-    if scene.is_reached(cell) {
-      any patch in result { patch.covers(cell) }
-    }
-  }
+  claim are_right(result, scene)
 
   tiling = Tiling { columns: scene.grid.columns, rows: scene.grid.rows, side }
   windows = blocks.map(block => block.cells)
@@ -65,6 +60,11 @@ fn resample_tiles(scene: Scene, side: Size, blocks: [Block]) -> List<Patch> {
     if scene.is_reached(cell) { patches[tiling.number_of(cell)].covers(cell) }
   }
 
+  prove every number, patch in patches {
+    every hit in patch.hits { tiling.number_of(hit.cell) == number }
+  }
+
+  proof squares_add_up(tiling, scene.reached_cells(), patches.map(patch => patch.hits.size))
   patches
 }
 
@@ -85,10 +85,7 @@ fn resample_tile(scene: Scene, tile: Window, blocks: [Block], reaching: [Size]) 
   proved require not tile.is_empty(), tile.is_inside(grid), is_survey(blocks, scene)
   proved require has_all_reaching(reaching, blocks, scene, tile)
 
-  claim result.is_right(scene)
-  claim every cell in 0..grid.area() {
-    if grid.is_in(cell, tile) and scene.is_reached(cell) { result.covers(cell) }
-  }
+  claim result.is_right(scene) and result.fills(tile, scene)
 
   proof unfold has_all_reaching(reaching, blocks, scene, tile)
   if reaching.is_empty() { return Patch.empty(scene.pass.brightness.size) }

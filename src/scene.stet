@@ -64,6 +64,11 @@ pub spec fn Scene.is_reached(self, cell: Int) -> Bool {
   any pixel in 0..@pixel_count() { @reaches(pixel, cell) }
 }
 
+// For each cell, whether a pixel reaches it.
+pub spec fn Scene.reached_cells(self) -> [Bool] {
+  range_list(0, @grid.cell_count()).map(cell => @is_reached(cell))
+}
+
 // What the pixel brings to the cell in a layer of brightness. It's none unless the pixel reaches
 // the cell, and its reading is a finite number.
 pub spec fn Scene.reading(self, layer: Int, pixel: Int, cell: Int) -> F32? {

@@ -1,5 +1,6 @@
 // Adds up the pixels that reach the cells of one tile.
 
+import ./counting { count_before, count_ends, count_steps }
 import ./coverage { Hit, Patch, is_right_brightness }
 import ./grid { Ellipse }
 import ./mean { Mean }
@@ -177,18 +178,22 @@ inline fn Sums.add_weight(edit self, scene: Scene, pixel: Size, slot: Size, weig
 }
 
 pub fn Sums.into_patch(self, scene: Scene) -> Patch {
-  proved require @is_from(scene)
+  proved require @is_from(scene), not @cells.is_empty()
   proved require every pixel in 0..scene.pixel_count() { @has_added(scene, pixel) }
 
-  claim result.is_right(scene)
-  claim every cell in 0..scene.grid.cell_count() {
-    if scene.grid.window().is_in(cell, @cells) and scene.is_reached(cell) { result.covers(cell) }
-  }
+  claim result.is_right(scene) and result.fills(@cells, scene)
 
   grid = scene.grid.window()
+  spec reached = scene.reached_cells()
+  proof count_ends(grid, reached, @cells)
   var patch = Patch.empty(@layers)
   for row in @cells.top..@cells.bottom {
-    invariant patch.is_right(scene)
+    invariant patch.is_right(scene) and patch.has_no_repeats()
+    invariant patch.hits.size == count_before(grid, reached, @cells, row, @cells.left)
+    invariant every hit in patch.hits {
+      grid.is_in(hit.cell, @cells) and grid.row_of(hit.cell) < row
+    }
+
     invariant every cell in 0..grid.area() {
       if grid.is_in(cell, @cells) and grid.row_of(cell) < row and scene.is_reached(cell) {
         patch.covers(cell)
@@ -196,7 +201,12 @@ pub fn Sums.into_patch(self, scene: Scene) -> Patch {
     }
 
     for column in @cells.left..@cells.right {
-      invariant patch.is_right(scene)
+      invariant patch.is_right(scene) and patch.has_no_repeats()
+      invariant patch.hits.size == count_before(grid, reached, @cells, row, column)
+      invariant every hit in patch.hits {
+        grid.is_in(hit.cell, @cells) and grid.is_before(hit.cell, row, column)
+      }
+
       invariant every cell in 0..grid.area() {
         if grid.is_in(cell, @cells)
             and grid.is_before(cell, row, column)
@@ -207,6 +217,8 @@ pub fn Sums.into_patch(self, scene: Scene) -> Patch {
 
       (slot, cell) = (@cells.index(row, column), grid.index(row, column))
       prove cell == scene.cell_of(@cells, slot)
+      prove reached[cell] == (@heaviest[slot].weight != 0.0)
+      proof count_steps(grid, reached, @cells, row, column)
       if @heaviest[slot].weight == 0.0 { continue }
 
       @add_hit(edit patch, scene, slot, cell)
