@@ -1,8 +1,8 @@
 // Resamples a scanning satellite's passes onto a polar grid.
 
-import ./src/composite { Composite }
+import ./src/composite { Composite, won_cells_show_the_scene }
 import ./src/grid { Grid }
-import ./src/pass { Array, Pass }
+import ./src/pass { Array, Pass, in_degrees }
 import ./src/resample { resample }
 import ./src/scene { Scene }
 
@@ -70,6 +70,24 @@ export fn Mosaic.add(edit self, pass: Pass) -> Report fails Problem {
   claim if succeeds { @composite.draws_on(old @composite, pass, spread.patches) }
   claim if succeeds { @composite.misses_nothing(pass, spread.patches) }
 
+  // The pass leaves no hole where a pixel reaches, and paints nothing where none does.
+  claim if succeeds {
+    every cell in 0..@composite.cell_count() {
+      if scene.is_reached(cell) {
+        @sources()[cell] is not none
+      } else {
+        @composite.keeps(old @composite, cell)
+      }
+    }
+  }
+
+  // A cell that names the pass has all of its values from pixels that reach it.
+  claim if succeeds {
+    every cell in 0..@composite.cell_count() {
+      if @sources()[cell] == pass.id { @composite.shows(cell, scene) }
+    }
+  }
+
   // A cell never goes blank, and only ever comes to name this pass.
   claim if succeeds {
     every cell in 0..@composite.cell_count() {
@@ -115,10 +133,12 @@ export fn Mosaic.add(edit self, pass: Pass) -> Report fails Problem {
   coverage = resample(pass, @grid)
   if coverage.placed_pixels == 0 and coverage.skipped_pixels > 0 { fail :nothing_placed }
 
+  won_cells = @composite.overlay(pass, coverage.patches)
+  proof won_cells_show_the_scene(@composite, old @composite, scene, coverage.patches)
   Report {
     skipped_pixels: coverage.skipped_pixels,
     covered_cells: coverage.patches.sum(patch => patch.hits.size),
-    won_cells: @composite.overlay(pass, coverage.patches),
+    won_cells,
   }
 }
 
@@ -163,8 +183,17 @@ export fn Mosaic.sources(self) -> List<Int?> {
 
 // How far from the zenith each cell's pass was, in degrees, or NaN where the cell is empty.
 export fn Mosaic.view_angles(self) -> List<F32> {
+  claim result.size == @composite.cell_count()
+  claim every cell, degrees in result {
+    if @composite.look(cell) is some(look) {
+      0.0 <= degrees <= 90.0 and (F64(degrees) - F64(look.angle) / 100.0).abs() <= 1e-4
+    } else {
+      degrees.is_nan()
+    }
+  }
+
   List.filled_by(@composite.cell_count(), cell => {
-    if @composite.look(cell) is some(look) { F32(look.angle) / 100.0 } else { F32.nan() }
+    if @composite.look(cell) is some(look) { in_degrees(look.angle) } else { F32.nan() }
   })
 }
 

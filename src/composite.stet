@@ -1,7 +1,8 @@
 // Keeps, for each cell, the best look that any pass has had at it, and what that pass saw.
 
-import ./coverage { Hit, Patch, have_no_repeats }
+import ./coverage { Hit, Patch, have_no_repeats, is_right_brightness }
 import ./pass { Angle, Pass }
+import ./scene { Scene }
 
 // One pass's look at one cell.
 pub data Look { id: Int, time: Moment, angle: Angle }
@@ -150,6 +151,27 @@ pub spec fn Composite.shows_hit(self, cell: Int, pass: Pass, patch: Patch, at: I
     })
 }
 
+// Whether the cell has the angle and the categories of a pixel that weighs most there.
+pub spec fn Composite.shows_pixel(self, cell: Int, scene: Scene, pixel: Int) -> Bool {
+  0 <= cell < @cell_count()
+    and scene.is_heaviest(pixel, cell)
+    and @look(cell) is some(look)
+    and look.time == scene.pass.time
+    and scene.pass.angle(pixel) == look.angle
+    and every layer in 0..@category_layers() {
+      scene.pass.categories.get(layer)?.get(pixel) is some(value)
+        and @category_at(layer, cell) == value
+    }
+}
+
+// Whether all that the cell holds came from pixels that reach it.
+pub spec fn Composite.shows(self, cell: Int, scene: Scene) -> Bool {
+  (any pixel in 0..scene.pixel_count() { @shows_pixel(cell, scene, pixel) })
+    and every layer in 0..@brightness_layers() {
+      is_right_brightness(@brightness_at(layer, cell), scene, layer, cell)
+    }
+}
+
 pub spec fn look_of(pass: Pass, hit: Hit) -> Look {
   Look { id: pass.id, time: pass.time, angle: hit.angle }
 }
@@ -241,4 +263,28 @@ fn Composite.offer_hit(edit self, pass: Pass, patch: Patch, at: Size) -> Bool {
     cell => (old self).names(cell, pass.id),
   )
   true
+}
+
+pub proof fn won_cells_show_the_scene(
+  after: Composite,
+  before: Composite,
+  scene: Scene,
+  patches: [Patch],
+) {
+  require after.draws_on(before, scene.pass, patches), not before.has_pass(scene.pass.id)
+  require every patch in patches { patch.is_right(scene) }
+
+  claim every cell in 0..after.cell_count() {
+    if after.names(cell, scene.pass.id) { after.shows(cell, scene) }
+  }
+
+  prove every cell in 0..after.cell_count() {
+    every patch in patches {
+      every at, hit in patch.hits {
+        if after.shows_hit(cell, scene.pass, patch, at) {
+          after.shows_pixel(cell, scene, hit.pixel) and after.shows(cell, scene)
+        }
+      }
+    }
+  }
 }

@@ -14,13 +14,9 @@ pub data Patch { hits: List<Hit>, brightness: List<List<F32>> }
 // Of the pixels that have a reading, those without a footprint or an angle are skipped.
 pub data Coverage { patches: List<Patch>, placed_pixels: Int, skipped_pixels: Int }
 
-// Whether the hit's pixel reaches its cell, none weighs more there, and the angle is that pixel's.
 pub spec fn Hit.is_right(self, scene: Scene) -> Bool {
-  0 <= @cell < scene.grid.cell_count()
-    and scene.reaches(@pixel, @cell)
-    and (every other in 0..scene.pixel_count() {
-      scene.weight(other, @cell) <= scene.weight(@pixel, @cell)
-    })
+  @cell < scene.grid.cell_count()
+    and scene.is_heaviest(@pixel, @cell)
     and scene.pass.angle(@pixel) == @angle
 }
 

@@ -115,6 +115,12 @@ pub fn Pass.has_reading(self, pixel: Size) -> Bool {
 // The satellite's angle from the zenith, seen from the ground, in hundredths of a degree.
 pub type Angle = u16 where it <= 9000
 
+pub fn in_degrees(angle: Angle) -> F32 {
+  claim 0.0 <= result <= 90.0 and (F64(result) - F64(angle) / 100.0).abs() <= 1e-4
+
+  F32(angle) / 100.0
+}
+
 // Whether the pixel has an angle. It's much quicker than working the angle out.
 pub fn Pass.has_angle(self, pixel: Size) -> Bool {
   proved require @is_whole(), pixel < @latitudes.size
@@ -128,6 +134,13 @@ pub fn Pass.has_angle(self, pixel: Size) -> Bool {
 }
 
 pub fn Pass.angle(self, pixel: Size) -> Angle? {
+  proved require @is_whole(), pixel < @latitudes.size
+
+  // An angle that the caller gave is only rounded.
+  claim if @view is :zenith_angles(angles) and 0.0 <= angles[pixel] <= 90.0 {
+    result is some(angle) and (F64(angle) - F64(angles[pixel]) * 100.0).abs() <= 0.5001
+  }
+
   degrees = match @view {
     :sweep(sweep) => sweep.zenith_angle(pixel % @scanner.columns, @scanner.columns)
     :zenith_angles(angles) => F64(angles[pixel])

@@ -64,6 +64,12 @@ pub spec fn Scene.is_reached(self, cell: Int) -> Bool {
   any pixel in 0..@pixel_count() { @reaches(pixel, cell) }
 }
 
+// Whether the pixel reaches the cell, and none weighs more there.
+pub spec fn Scene.is_heaviest(self, pixel: Int, cell: Int) -> Bool {
+  @reaches(pixel, cell)
+    and every other in 0..@pixel_count() { @weight(other, cell) <= @weight(pixel, cell) }
+}
+
 // For each cell, whether a pixel reaches it.
 pub spec fn Scene.reached_cells(self) -> [Bool] {
   range_list(0, @grid.cell_count()).map(cell => @is_reached(cell))
