@@ -1,8 +1,9 @@
 // Resamples a scanning satellite's passes onto a polar grid.
 
-import ./src/composite { Composite, won_cells_show_the_scene }
+import ./src/composite { Composite, too_many_passes, won_cells_show_the_scene }
+import ./src/counting { add_up }
 import ./src/grid { Grid }
-import ./src/pass { Array, Pass, in_degrees }
+import ./src/pass { Array, Pass, beyond_horizon, in_degrees }
 import ./src/resample { resample }
 import ./src/scene { Scene }
 
@@ -126,6 +127,7 @@ export fn Mosaic.add(edit self, pass: Pass) -> Report fails Problem {
       or (not scene.placed_pixels().has(true) and scene.skipped_pixels().has(true)))
   claim if fails Problem(problem) { problem == ((old self).refusal(pass) else :nothing_placed) }
   claim if fails { identical(self, old self) }
+  claim never panics except [beyond_horizon, too_many_passes]
 
   if @refusal(pass) is some(problem) { fail problem }
 
@@ -137,7 +139,7 @@ export fn Mosaic.add(edit self, pass: Pass) -> Report fails Problem {
   proof won_cells_show_the_scene(@composite, old @composite, scene, coverage.patches)
   Report {
     skipped_pixels: coverage.skipped_pixels,
-    covered_cells: coverage.patches.sum(patch => patch.hits.size),
+    covered_cells: add_up(coverage.patches.map(patch => patch.hits.size)),
     won_cells,
   }
 }
@@ -176,6 +178,7 @@ fn Mosaic.refusal(self, pass: Pass) -> Problem? {
 // The id of the pass that supplied each cell, or none where the cell is empty.
 export fn Mosaic.sources(self) -> List<Int?> {
   claim result.size == @composite.cell_count()
+  claim never panics
   claim every cell, source in result { source == @composite.look(cell)?.id }
 
   List.filled_by(@composite.cell_count(), cell => @composite.look(cell)?.id)
@@ -183,6 +186,7 @@ export fn Mosaic.sources(self) -> List<Int?> {
 
 // How far from the zenith each cell's pass was, in degrees, or NaN where the cell is empty.
 export fn Mosaic.view_angles(self) -> List<F32> {
+  claim never panics
   claim result.size == @composite.cell_count()
   claim every cell, degrees in result {
     if @composite.look(cell) is some(look) {
@@ -201,6 +205,7 @@ export fn Mosaic.view_angles(self) -> List<F32> {
 export fn Mosaic.brightness(self, layer: Size) -> List<F32> {
   require layer < @composite.brightness_layers(), "there's no such layer of brightness"
 
+  claim never panics
   claim result.size == @composite.cell_count()
   claim every cell, value in result { identical(value, @composite.brightness_at(layer, cell)) }
   claim every cell, value in result {
@@ -214,6 +219,7 @@ export fn Mosaic.brightness(self, layer: Size) -> List<F32> {
 export fn Mosaic.categories(self, layer: Size) -> List<u8?> {
   require layer < @composite.category_layers(), "there's no such layer of categories"
 
+  claim never panics
   claim result.size == @composite.cell_count()
   claim every cell, value in result { value == @composite.category_at(layer, cell) }
   claim every cell, value in result { (value is none) == (@composite.look(cell) is none) }

@@ -172,6 +172,16 @@ pub spec fn Composite.shows(self, cell: Int, scene: Scene) -> Bool {
     }
 }
 
+// Whether the patch has this map's layers, and its hits name cells and pixels that exist.
+pub spec fn Composite.fits(self, pass: Pass, patch: Patch) -> Bool {
+  pass.categories.size == @category_layers()
+    and patch.brightness.size == @brightness_layers()
+    and (every values in patch.brightness { values.size == patch.hits.size })
+    and every hit in patch.hits {
+      hit.cell < @cell_count() and every flags in pass.categories { hit.pixel < flags.size }
+    }
+}
+
 pub spec fn look_of(pass: Pass, hit: Hit) -> Look {
   Look { id: pass.id, time: pass.time, angle: hit.angle }
 }
@@ -199,8 +209,9 @@ pub spec fn Composite.misses_nothing(self, pass: Pass, patches: [Patch]) -> Bool
 // Gives the pass each cell of its patches where it has the best look so far. Returns how many.
 pub fn Composite.overlay(edit self, pass: Pass, patches: [Patch]) -> Int {
   require not @has_pass(pass.id)
-  proved require have_no_repeats(patches)
+  proved require have_no_repeats(patches), every patch in patches { @fits(pass, patch) }
 
+  claim never panics except [too_many_passes]
   claim @draws_on(old self, pass, patches)
   claim @misses_nothing(pass, patches)
   claim every id: Int { @has_pass(id) == (id == pass.id or (old self).has_pass(id)) }
@@ -237,10 +248,11 @@ pub fn Composite.overlay(edit self, pass: Pass, patches: [Patch]) -> Int {
 
 // Returns whether the hit won its cell. The pass is the one that was stamped last.
 fn Composite.offer_hit(edit self, pass: Pass, patch: Patch, at: Size) -> Bool {
-  proved require at < patch.hits.size
+  proved require at < patch.hits.size, @fits(pass, patch)
   proved require @stamps.last() == Stamp { id: pass.id, time: pass.time }
 
   spec target = patch.hits[at].cell
+  claim never panics except [too_many_passes]
   claim @stamps == old @stamps and @has_shape_of(old self)
   claim result == not (old self).matches_or_beats(target, look_of(pass, patch.hits[at]))
   claim if result { @shows_hit(target, pass, patch, at) } else { identical(self, old self) }
@@ -253,7 +265,8 @@ fn Composite.offer_hit(edit self, pass: Pass, patch: Patch, at: Size) -> Bool {
   offered = Look { id: pass.id, time: pass.time, angle: hit.angle }
   if @look(hit.cell) is some(held) and not offered.beats(held) { return false }
 
-  @holders[hit.cell] = Holder { pass: u32(@stamps.size - 1), angle: hit.angle }
+  newest = u32.of(@stamps.size - 1) else too_many_passes()
+  @holders[hit.cell] = Holder { pass: newest, angle: hit.angle }
   for layer, edit values in @brightness { values[hit.cell] = patch.brightness[layer][at] }
   for layer, edit values in @categories { values[hit.cell] = pass.categories[layer][hit.pixel] }
   proof count_differs_at(
@@ -264,6 +277,8 @@ fn Composite.offer_hit(edit self, pass: Pass, patch: Patch, at: Size) -> Bool {
   )
   true
 }
+
+pub fn too_many_passes() -> never { panic("a map can't hold more than 2^32 passes") }
 
 pub proof fn won_cells_show_the_scene(
   after: Composite,

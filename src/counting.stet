@@ -1,8 +1,25 @@
-// For proofs about counts that are made a part at a time. `marks` says, for each index of the
-// whole rectangle, whether it counts.
+// Counts that are made a part at a time. In the proofs, `marks` says for each index of the whole
+// rectangle whether it counts.
 
 import ./tiling { Tiling }
 import ./window { Window }
+
+// The same as `sum`, which the prover can't keep from overflowing on the way to its total.
+pub fn add_up(counts: [Size]) -> Int {
+  proved require counts.sum() <= 1 << 48
+
+  claim never panics
+  claim result == counts.sum()
+
+  var total = 0
+  for at, count in counts {
+    invariant total + counts[at..].sum() == counts.sum()
+
+    total += count
+  }
+
+  total
+}
 
 // How many of the marks lie in `part`.
 pub spec fn count_in(whole: Window, marks: [Bool], part: Window) -> Int {

@@ -136,23 +136,58 @@ pub fn Pass.has_angle(self, pixel: Size) -> Bool {
 pub fn Pass.angle(self, pixel: Size) -> Angle? {
   proved require @is_whole(), pixel < @latitudes.size
 
+  claim never panics
+  claim if @view is :sweep(sweep) {
+    result == sweep.angle(pixel % @scanner.columns, @scanner.columns)
+  }
+
   // An angle that the caller gave is only rounded.
   claim if @view is :zenith_angles(angles) and 0.0 <= angles[pixel] <= 90.0 {
     result is some(angle) and (F64(angle) - F64(angles[pixel]) * 100.0).abs() <= 0.5001
   }
 
-  degrees = match @view {
-    :sweep(sweep) => sweep.zenith_angle(pixel % @scanner.columns, @scanner.columns)
-    :zenith_angles(angles) => F64(angles[pixel])
+  match @view {
+    :sweep(sweep) => sweep.angle(pixel % @scanner.columns, @scanner.columns)
+    :zenith_angles(angles) => rounded(F64(angles[pixel]))
   }
-
-  u16(try (degrees * 100.0).round().to_int(0, 9000))
 }
 
-fn Sweep.zenith_angle(self, column: Size, columns: Size) -> F64 {
+fn rounded(degrees: F64) -> Angle? { u16(try (degrees * 100.0).round().to_int(0, 9000)) }
+
+// Under a sweep, the angles of the first row, which every row repeats. Otherwise it's empty.
+pub fn Pass.sweep_angles(self) -> List<Angle> {
+  proved require @is_whole()
+
+  claim never panics except [beyond_horizon]
+  claim @has_sweep_angles(result)
+
+  :sweep(sweep) = @view else return []
+  if @latitudes.is_empty() { return [] }
+  List.filled_by(
+    @scanner.columns,
+    column => sweep.angle(column, @scanner.columns) else beyond_horizon(),
+  )
+}
+
+pub spec fn Pass.has_sweep_angles(self, angles: [Angle]) -> Bool {
+  if @is_whole() and @view is :sweep(_) {
+    every pixel in 0..@latitudes.size {
+      angles.get(pixel % @scanner.columns) is some(angle) and @angle(pixel) == angle
+    }
+  } else {
+    true
+  }
+}
+
+// A Sweep's `where` rules this out, but the prover can't follow sines.
+pub fn beyond_horizon() -> never { panic("the sweep's angle isn't between 0 and 90") }
+
+fn Sweep.angle(self, column: Size, columns: Size) -> Angle? {
+  claim never panics
+
   last = columns - 1
   share_of_sweep = F64((2 * column - last).abs()) / F64(last)
-  zenith_sine(@altitude, @half_angle * share_of_sweep).asin().to_degrees()
+  rounded(zenith_sine(@altitude, @half_angle * share_of_sweep).asin().to_degrees())
 }
 
 // The Earth curves away, so the ground is seen at more of a slant than the mirror's own angle.

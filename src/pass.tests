@@ -55,3 +55,26 @@ test "an array of the wrong size is named" {
   expect Pass { ..pass, brightness: layers }.mismatched_array() == :brightness(1)
   expect Pass { ..pass, categories: flags }.mismatched_array() == :categories(0)
 }
+
+type Share = F64 where 0.0 <= it <= 1.0
+type Columns = Size where 2 <= it <= 300
+
+// The proof that adding a pass never panics leaves this to be tested.
+test "any sweep that's allowed has angles that grow alike to both sides" (
+  altitude: Length,
+  share: Share,
+  columns: Columns,
+) {
+  // The widest sweep that's allowed, to the last bit.
+  var widest = (mean_earth_radius / (mean_earth_radius + altitude)).asin().to_degrees()
+  while zenith_sine(altitude, widest) > 1.0 { widest = F64.from_bits(widest.bits() - 1) }
+
+  for half_angle in [widest, widest * share] {
+    zeros = List.filled(columns, F32(0.0))
+    plain = one_row(:sweep(Sweep { altitude, half_angle }))
+    scanner = Scanner { ..plain.scanner, columns }
+    angles = Pass { ..plain, scanner, latitudes: zeros, longitudes: zeros }.sweep_angles()
+    expect angles.size == columns and angles == angles.reversed()
+    expect angles[columns / 2..].is_sorted()
+  }
+}

@@ -3,42 +3,46 @@
 // parallel, and the result doesn't depend on their size or on the number of cores.
 
 import parallel
-import ./counting { count_before, count_ends, count_in, count_steps, squares_add_up }
+import ./counting { add_up, count_before, count_ends, count_in, count_steps, squares_add_up }
 import ./coverage { Coverage, Patch, are_right }
 import ./grid { Grid }
-import ./pass { Pass }
+import ./pass { Pass, beyond_horizon }
 import ./scene { Scene }
-import ./sums { Sums }
+import ./sums { Sums, max_tile_side }
 import ./tiling { Tiling }
 import ./window { Window }
 
 pub fn resample(pass: Pass, grid: Grid) -> Coverage {
   proved require pass.is_whole()
 
+  claim never panics except [beyond_horizon]
   claim are_right(result.patches, Scene.new(pass, grid))
   claim result.counts_pixels_of(Scene.new(pass, grid))
 
-  // A tile's sums should fit in a core's cache, and a small grid still needs a tile for each core.
-  resample_in_tiles(Scene.new(pass, grid), (max(grid.columns, grid.rows) / 16).clamp(8, 128))
+  // A small grid still needs a tile for each core.
+  tile_side = (max(grid.columns, grid.rows) / 16).clamp(8, max_tile_side)
+  resample_in_tiles(Scene.new(pass, grid), tile_side)
 }
 
 fn resample_in_tiles(scene: Scene, tile_side: Size) -> Coverage {
-  require tile_side >= 1
+  require 1 <= tile_side <= max_tile_side
 
+  claim never panics
   claim are_right(result.patches, scene)
   claim result.counts_pixels_of(scene)
 
   blocks = survey_all(scene)
   Coverage {
     patches: resample_tiles(scene, tile_side, blocks),
-    placed_pixels: blocks.sum(block => block.placed),
-    skipped_pixels: blocks.sum(block => block.skipped),
+    placed_pixels: add_up(blocks.map(block => block.placed)),
+    skipped_pixels: add_up(blocks.map(block => block.skipped)),
   }
 }
 
 fn resample_tiles(scene: Scene, side: Size, blocks: [Block]) -> List<Patch> {
-  proved require side >= 1, is_survey(blocks, scene)
+  proved require 1 <= side <= max_tile_side, is_survey(blocks, scene)
 
+  claim never panics
   claim are_right(result, scene)
 
   tiling = Tiling { columns: scene.grid.columns, rows: scene.grid.rows, side }
@@ -83,8 +87,9 @@ spec fn has_all_reaching(found: [Size], blocks: [Block], scene: Scene, tile: Win
 fn resample_tile(scene: Scene, tile: Window, blocks: [Block], reaching: [Size]) -> Patch {
   spec grid = scene.grid.window()
   proved require not tile.is_empty(), tile.is_inside(grid), is_survey(blocks, scene)
-  proved require has_all_reaching(reaching, blocks, scene, tile)
+  proved require has_all_reaching(reaching, blocks, scene, tile), tile.fits_in_square(max_tile_side)
 
+  claim never panics
   claim result.is_right(scene) and result.fills(tile, scene)
 
   proof unfold has_all_reaching(reaching, blocks, scene, tile)
@@ -108,7 +113,7 @@ fn resample_tile(scene: Scene, tile: Window, blocks: [Block], reaching: [Size]) 
 const block_side = 16
 
 // A square of pixels, and the cells that they can reach.
-data Block { pixels: Window, cells: Window, placed: Int = 0, skipped: Int = 0 }
+data Block { pixels: Window, cells: Window, placed: Size = 0, skipped: Size = 0 }
 
 fn block_tiling(pass: Pass) -> Tiling {
   Tiling { columns: pass.scanner.columns, rows: pass.rows(), side: block_side }
@@ -129,6 +134,7 @@ spec fn is_survey(blocks: [Block], scene: Scene) -> Bool {
 }
 
 fn survey_all(scene: Scene) -> List<Block> {
+  claim never panics
   claim is_survey(result, scene)
   claim result.sum(block => block.placed) == scene.placed_pixels().count(is_placed => is_placed)
   claim result.sum(block => block.skipped) == scene.skipped_pixels().count(is_skipped => is_skipped)
@@ -149,6 +155,7 @@ fn survey(scene: Scene, pixels: Window) -> Block {
   spec skipped = scene.skipped_pixels()
   proved require not pixels.is_empty(), pixels.is_inside(swath)
 
+  claim never panics
   claim result.pixels == pixels and result.cells.is_inside(scene.grid.window())
   claim every pixel in 0..scene.pixel_count() {
     if swath.is_in(pixel, pixels) { scene.stays_in(pixel, result.cells) }

@@ -3,18 +3,25 @@
 
 import ./footprint { Swath }
 import ./grid { Ellipse, Grid }
-import ./pass { Pass }
+import ./pass { Angle, Pass, beyond_horizon }
 import ./window { Window }
 
-pub type Scene { pub readonly pass: Pass, pub readonly grid: Grid, swath: Swath }
+pub type Scene {
+  pub readonly pass: Pass,
+  pub readonly grid: Grid,
+  swath: Swath,
+  sweep_angles: List<Angle>,
+}
   claim @pass.is_whole() and @swath.has_shape_of(@pass)
+  claim @pass.has_sweep_angles(@sweep_angles)
 
 pub fn Scene.new(pass: Pass, grid: Grid) -> Scene {
   proved require pass.is_whole()
 
+  claim never panics except [beyond_horizon]
   claim identical(result.pass, pass) and identical(result.grid, grid)
 
-  Scene { pass, grid, swath: Swath.new(pass, grid.projection) }
+  Scene { pass, grid, swath: Swath.new(pass, grid.projection), sweep_angles: pass.sweep_angles() }
 }
 
 pub fn Scene.pixel_count(self) -> Size { @pass.latitudes.size }
@@ -104,9 +111,20 @@ pub spec fn Scene.cell_of(self, tile: Window, slot: Int) -> Int {
 pub inline fn Scene.ellipse(self, row: Size, column: Size) -> Ellipse? {
   proved require @pass.window().has(row, column)
 
+  claim never panics
   claim identical(result, @placed(@pass.window().index(row, column)))
 
   pixel = @pass.window().index(row, column)
   if not @pass.has_reading(pixel) or not @pass.has_angle(pixel) { return none }
   @grid.ellipse(try @swath.footprint(row, column))
+}
+
+pub fn Scene.angle(self, pixel: Size) -> Angle {
+  proved require @placed(pixel) is not none
+
+  claim never panics
+  claim @pass.angle(pixel) == result
+
+  if @pass.view is :sweep(_) { return @sweep_angles[pixel % @pass.scanner.columns] }
+  @pass.angle(pixel) else panic("a placed pixel has an angle")
 }

@@ -7,6 +7,9 @@ import ./mean { Mean }
 import ./scene { Scene }
 import ./window { Window }
 
+// A tile's sums should fit in a core's cache.
+pub const max_tile_side = 128
+
 data Heaviest { weight: F64 = 0.0, pixel: Size = 0 }
 
 // What a tile's cells have received so far. A slot is a cell's index in the tile. `means` has all
@@ -17,6 +20,7 @@ pub type Sums {
   heaviest: List<Heaviest>,
   means: List<Mean>,
 }
+  claim not @cells.is_empty()
   claim @heaviest.size == @cells.area() and @means.size == @heaviest.size * @layers
 
 spec fn Sums.mean(self, slot: Int, layer: Int) -> Mean {
@@ -50,7 +54,9 @@ pub spec fn Sums.has_added(self, scene: Scene, pixel: Int) -> Bool {
 
 pub fn Sums.new(scene: Scene, cells: Window) -> Sums {
   proved require not cells.is_empty(), cells.is_inside(scene.grid.window())
+  proved require cells.fits_in_square(max_tile_side)
 
+  claim never panics
   claim result.cells == cells and result.is_from(scene)
   claim every pixel in 0..scene.pixel_count() {
     if scene.stays_out(pixel, cells) { result.has_added(scene, pixel) }
@@ -69,6 +75,7 @@ pub fn Sums.new(scene: Scene, cells: Window) -> Sums {
 pub fn Sums.add_block(edit self, scene: Scene, pixels: Window) {
   proved require @is_from(scene), pixels.is_inside(scene.pass.window())
 
+  claim never panics
   claim @cells == old @cells and @is_from(scene)
   claim every pixel in 0..scene.pixel_count() {
     if (old self).has_added(scene, pixel) or scene.pass.window().is_in(pixel, pixels) {
@@ -104,6 +111,7 @@ pub fn Sums.add_block(edit self, scene: Scene, pixels: Window) {
 inline fn Sums.add_pixel(edit self, scene: Scene, pixel: Size, ellipse: Ellipse) {
   proved require @is_from(scene), identical(scene.placed(pixel), some(ellipse))
 
+  claim never panics
   claim @cells == old @cells and @is_from(scene)
   claim @has_added(scene, pixel)
   claim every other in 0..scene.pixel_count() {
@@ -142,6 +150,7 @@ inline fn Sums.add_weight(edit self, scene: Scene, pixel: Size, slot: Size, weig
   proved require @is_from(scene), slot < @heaviest.size
   proved require weight == scene.weight(pixel, scene.cell_of(@cells, slot))
 
+  claim never panics
   claim @cells == old @cells and @is_from(scene)
   claim @counts(scene, pixel, slot)
   claim every other in 0..scene.pixel_count() {
@@ -178,9 +187,10 @@ inline fn Sums.add_weight(edit self, scene: Scene, pixel: Size, slot: Size, weig
 }
 
 pub fn Sums.into_patch(self, scene: Scene) -> Patch {
-  proved require @is_from(scene), not @cells.is_empty()
+  proved require @is_from(scene)
   proved require every pixel in 0..scene.pixel_count() { @has_added(scene, pixel) }
 
+  claim never panics
   claim result.is_right(scene) and result.fills(@cells, scene)
 
   grid = scene.grid.window()
@@ -235,12 +245,12 @@ inline fn Sums.add_hit(self, edit patch: Patch, scene: Scene, slot: Size, cell: 
     @heaviest[slot].weight != 0.0
   proved require every pixel in 0..scene.pixel_count() { @counts(scene, pixel, slot) }
 
+  claim never panics
   claim patch.is_right(scene)
   claim patch.hits.last() is some(hit) and hit.cell == cell and patch.hits == old patch.hits + [hit]
 
   pixel = @heaviest[slot].pixel
-  angle = scene.pass.angle(pixel) else panic("the pixel has no angle")
-  patch.hits.push(Hit { cell, pixel, angle })
+  patch.hits.push(Hit { cell, pixel, angle: scene.angle(pixel) })
   for layer, edit values in patch.brightness {
     value = @means[slot * @layers + layer].value()
     prove is_right_brightness(value, scene, layer, cell) by {

@@ -31,6 +31,7 @@ pub fn Tiling.square(self, number: Size) -> Window {
   require number < @count()
 
   claim result.left < result.right <= @columns and result.top < result.bottom <= @rows
+  claim result.fits_in_square(@side)
   claim every index in 0..@window().area() {
     @window().is_in(index, result) == (@number_of(index) == number)
   }

@@ -13,6 +13,10 @@ pub spec fn Window.is_inside(self, outer: Window) -> Bool {
   outer.left <= @left and @right <= outer.right and outer.top <= @top and @bottom <= outer.bottom
 }
 
+pub spec fn Window.fits_in_square(self, side: Int) -> Bool {
+  @right - @left <= side and @bottom - @top <= side
+}
+
 pub spec fn Window.area(self) -> Int {
   if @is_empty() { 0 } else { (@right - @left) * (@bottom - @top) }
 }
@@ -31,8 +35,9 @@ pub fn Window.union(self, other: Window) -> Window {
 
 // Numbers the window's places from 0, row after row. `row_of` and `column_of` undo that.
 pub inline fn Window.index(self, row: Size, column: Size) -> Int {
-  proved require @has(row, column)
+  proved require @has(row, column), @area() <= 1 << 48
 
+  claim never panics
   claim 0 <= result < @area()
   claim @row_of(result) == row and @column_of(result) == column
   claim every other in 0..@area() {
