@@ -5,7 +5,7 @@ import ./src/counting { add_up }
 import ./src/grid { Grid }
 import ./src/pass { Array, Pass, beyond_horizon, in_degrees }
 import ./src/resample { resample }
-import ./src/scene { Scene }
+import ./src/scene { Scene, pixels_reach_only_near_cells }
 
 // Why a pass was refused.
 pub type Problem =
@@ -89,6 +89,15 @@ export fn Mosaic.add(edit self, pass: Pass) -> Report fails Problem {
     }
   }
 
+  // No smears: however corrupt the other positions are, such a cell lies near one of the pixels.
+  claim if succeeds and scene.is_ordinary() {
+    every cell in 0..@composite.cell_count() {
+      if @sources()[cell] == pass.id {
+        any pixel in 0..scene.pixel_count() { scene.is_near(pixel, cell) }
+      }
+    }
+  }
+
   // A cell never goes blank, and only ever comes to name this pass.
   claim if succeeds {
     every cell in 0..@composite.cell_count() {
@@ -136,7 +145,11 @@ export fn Mosaic.add(edit self, pass: Pass) -> Report fails Problem {
   if coverage.placed_pixels == 0 and coverage.skipped_pixels > 0 { fail :nothing_placed }
 
   won_cells = @composite.overlay(pass, coverage.patches)
-  proof won_cells_show_the_scene(@composite, old @composite, scene, coverage.patches)
+  proof {
+    won_cells_show_the_scene(@composite, old @composite, scene, coverage.patches)
+    pixels_reach_only_near_cells(scene)
+  }
+
   Report {
     skipped_pixels: coverage.skipped_pixels,
     covered_cells: add_up(coverage.patches.map(patch => patch.hits.size)),

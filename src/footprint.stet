@@ -3,12 +3,19 @@
 import parallel
 import ./pass { Pass, Scanner }
 import ./projection { Point, Projection, Projector }
+import ./reach { is_ordinary, short_step_has_short_parts }
 
 // From one pixel to the next, in meters on the map.
 pub data Step { x: F64, y: F64 }
 
+pub spec fn Step.is_at_most(self, meters: F64) -> Bool { @x.abs() <= meters and @y.abs() <= meters }
+
 // An ellipse that reaches from a pixel's center to its neighbors' across and along the track.
 pub data Footprint { center: Point, across: Step, along: Step }
+
+pub spec fn Footprint.is_at_most(self, meters: F64) -> Bool {
+  @across.is_at_most(meters) and @along.is_at_most(meters)
+}
 
 // A Point in half the memory, and as precise as the latitudes it came from. NaN if it's missing.
 data Position { x: F32, y: F32 }
@@ -21,10 +28,35 @@ pub spec fn Swath.has_shape_of(self, pass: Pass) -> Bool {
   identical(@scanner, pass.scanner) and @rows == pass.rows()
 }
 
+pub spec fn Swath.has(self, row: Int, column: Int) -> Bool {
+  0 <= row < @rows and 0 <= column < @scanner.columns
+}
+
+pub spec fn Swath.point(self, pixel: Int) -> Point? { (try @positions.get(pixel)).point() }
+
+spec fn Position.point(self) -> Point? {
+  if @is_known() { Point { x: F64(@x), y: F64(@y) } } else { none }
+}
+
+// Where the pixel's latitude and longitude lie on the map, to the precision of an F32.
+pub spec fn place_of(pass: Pass, projection: Projection, pixel: Int) -> Point? {
+  (latitude, longitude) = (try pass.latitudes.get(pixel), try pass.longitudes.get(pixel))
+  point = try projection.locate(F64(latitude), F64(longitude))
+  Position { x: F32(point.x), y: F32(point.y) }.point()
+}
+
+pub spec fn Swath.places(self, pass: Pass, projection: Projection) -> Bool {
+  opaque
+
+  every pixel in 0..pass.latitudes.size {
+    identical(@point(pixel), place_of(pass, projection, pixel))
+  }
+}
+
 pub fn Swath.new(pass: Pass, projection: Projection) -> Swath {
   proved require pass.is_whole()
 
-  claim result.has_shape_of(pass)
+  claim result.has_shape_of(pass) and result.places(pass, projection)
 
   projector = Projector.new(projection)
   positions = parallel.filled_by(pass.latitudes.size, pixel => {
@@ -49,9 +81,41 @@ inline fn Swath.scan_of(self, row: Size) -> Scan {
   Scan { first, end: min(first + @scanner.rows_per_scan, @rows) }
 }
 
+// Whether the pixel exists, and so does the one this far on from it, and they lie this close.
+spec fn Swath.is_near(self, row: Int, column: Int, down: Int, right: Int, meters: F64) -> Bool {
+  0 <= row <= row + down < @rows
+    and 0 <= column <= column + right < @scanner.columns
+    and @position(row, column).is_within(meters, @position(row + down, column + right))
+}
+
+// NOTES.md's rule for which pixels have a footprint.
+spec fn Swath.is_believable(self, row: Int, column: Int) -> Bool {
+  (height, spacing) = (@scanner.rows_per_scan, @scanner.max_spacing)
+  reach = F64(height) * spacing
+  is_close_in_row = @is_near(row, column - 1, 0, 1, spacing) or @is_near(row, column, 0, 1, spacing)
+  is_close_in_scan = ((height == 1 or row % height != 0)
+      and @is_near(row - 1, column, 1, 0, spacing))
+    or ((height == 1 or row % height != height - 1) and @is_near(row, column, 1, 0, spacing))
+  is_stray = @is_near(row - height, column, 2 * height, 0, 2.0 * reach)
+    and not @is_near(row - height, column, height, 0, reach)
+    and not @is_near(row, column, height, 0, reach)
+  is_close_in_row and is_close_in_scan and not is_stray
+}
+
 // Returns none unless the pixel has a position, and a close neighbor in each direction, and isn't
 // a stray.
 pub inline fn Swath.footprint(self, row: Size, column: Size) -> Footprint? {
+  proved require @has(row, column)
+
+  claim never panics
+  claim (result is not none) == @is_believable(row, column)
+
+  // However wrong its neighbors are, a footprint stays on its own pixel and can't grow long.
+  claim if result is some(found) and is_ordinary(@scanner.max_spacing) {
+    identical(some(found.center), @point(row * @scanner.columns + column))
+      and found.is_at_most(1.002 * @scanner.max_spacing)
+  }
+
   if @is_stray(row, column) { return none }
 
   scan = @scan_of(row)
@@ -90,8 +154,15 @@ inline fn Swath.position(self, row: Size, column: Size) -> Position {
 
 // Returns none if either position is missing, or they're too far apart to be real neighbors.
 inline fn Swath.step(self, from: Position, to: Position) -> Step? {
+  claim if result is some(step) and is_ordinary(@scanner.max_spacing) {
+    step.is_at_most(1.001 * @scanner.max_spacing) and from.is_known() and to.is_known()
+  }
+
+  proof short_step_has_short_parts(from.step_to(to).x, from.step_to(to).y, @scanner.max_spacing)
   if from.is_within(@scanner.max_spacing, to) { from.step_to(to) } else { none }
 }
+
+spec fn Position.is_known(self) -> Bool { @x.is_finite() and @y.is_finite() }
 
 // False if either position is missing.
 inline fn Position.is_within(self, meters: F64, other: Position) -> Bool {
@@ -104,6 +175,14 @@ inline fn Position.step_to(self, other: Position) -> Step {
 }
 
 inline fn average(before: Step?, after: Step?) -> Step? {
+  claim every meters: F64 {
+    if is_ordinary(meters)
+        and before?.is_at_most(1.001 * meters) != false
+        and after?.is_at_most(1.001 * meters) != false {
+      result?.is_at_most(1.002 * meters) != false
+    }
+  }
+
   some(a) = before else return after
   some(b) = after else return before
   Step { x: (a.x + b.x) / 2.0, y: (a.y + b.y) / 2.0 }

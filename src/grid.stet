@@ -1,7 +1,8 @@
 // The caller's grid, and how a footprint weighs on its cells.
 
 import ./footprint { Footprint }
-import ./projection { Length, Projection }
+import ./projection { Length, Point, Projection }
+import ./reach { first_after, is_near, is_ordinary, is_short, short_span_stays_near }
 import ./window { Window }
 
 // Square cells on a polar map, numbered row after row from the top left.
@@ -65,8 +66,6 @@ pub spec fn Ellipse.spans(self, row: Int, column: Int) -> Bool {
     and first_after(@row - @half_height) <= row < first_after(@row + @half_height)
 }
 
-spec fn first_after(place: F64) -> Int { (place + 1.0).to_int_clamped(0, 1 << 56) }
-
 // The part of `limits` that holds every cell whose center is inside the ellipse.
 pub inline fn Ellipse.window(self, limits: Window) -> Window {
   claim result.is_inside(limits)
@@ -93,4 +92,41 @@ pub inline fn Ellipse.weight(self, row: Size, column: Size) -> F64 {
   y = F64(row) - @row
   depth = 1.0 - (@a * x * x + @b * x * y + @c * y * y)
   if depth > 0.0 { (depth * depth) * (depth * depth) } else { 0.0 }
+}
+
+// Whether the grid is small enough for the proofs about distance, as any map of the Earth is.
+pub spec fn Grid.is_ordinary(self) -> Bool {
+  is_ordinary(@cell_size)
+    and max(@columns, @rows) <= 1_000_000_000
+    and @left.abs() <= 1e12
+    and @top.abs() <= 1e12
+}
+
+// Whether the point is within 1.5 × `spacing` and one cell of this cell's center, on both axes.
+pub spec fn Grid.is_near(self, row: Int, column: Int, point: Point, spacing: F64) -> Bool {
+  is_near(point.x - @left, column, @cell_size, spacing)
+    and is_near(@top - point.y, row, @cell_size, spacing)
+}
+
+pub proof fn small_footprint_stays_near(
+  grid: Grid,
+  footprint: Footprint,
+  spacing: F64,
+  row: Int,
+  column: Int,
+) {
+  spec ellipse = grid.ellipse(footprint)
+
+  require grid.is_ordinary(), is_ordinary(spacing), footprint.is_at_most(1.002 * spacing)
+  require footprint.center.x.abs() <= 4e38, footprint.center.y.abs() <= 4e38
+  require grid.window().has(row, column), ellipse.spans(row, column)
+
+  claim grid.is_near(row, column, footprint.center, spacing)
+
+  unfold ellipse.spans(row, column)
+  prove is_short(ellipse.half_width, grid.cell_size, spacing)
+  prove is_short(ellipse.half_height, grid.cell_size, spacing)
+  (x, y) = (footprint.center.x - grid.left, grid.top - footprint.center.y)
+  short_span_stays_near(x, ellipse.half_width, column, grid.cell_size, spacing)
+  short_span_stays_near(y, ellipse.half_height, row, grid.cell_size, spacing)
 }

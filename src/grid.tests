@@ -45,3 +45,14 @@ test "an ellipse has no weight outside its window" (center: [i8; 2], steps: [i8;
     }
   }
 }
+
+test "a pixel of any shape reaches the cell that it lies in" (center: [i8; 2], steps: [i16; 4]) {
+  (x, y) = (F64(center[0] / 2) * 1.25, F64(center[1] / 2) * 1.25)
+  across = Step { x: F64(steps[0]), y: F64(steps[1]) }
+  along = Step { x: F64(steps[2]), y: F64(steps[3]) }
+  ellipse = ellipse_at(x, y, across, along)
+  (row, column) = (((105.0 - y) / 10.0).to_int_clamped(), ((x + 105.0) / 10.0).to_int_clamped())
+  window = ellipse.window(grid.window())
+  expect window.top <= row < window.bottom and window.left <= column < window.right
+  expect ellipse.weight(row, column) > 0.0
+}

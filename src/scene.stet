@@ -1,9 +1,10 @@
 // A pass laid on a grid. Its `weight` says what each pixel means to each cell, with no tiles or
 // order of work, and the claims about resampling are stated in those terms.
 
-import ./footprint { Swath }
-import ./grid { Ellipse, Grid }
+import ./footprint { Swath, place_of }
+import ./grid { Ellipse, Grid, small_footprint_stays_near }
 import ./pass { Angle, Pass, beyond_horizon }
+import ./reach { is_ordinary }
 import ./window { Window }
 
 pub type Scene {
@@ -13,7 +14,7 @@ pub type Scene {
   sweep_angles: List<Angle>,
 }
   claim @pass.is_whole() and @swath.has_shape_of(@pass)
-  claim @pass.has_sweep_angles(@sweep_angles)
+  claim @swath.places(@pass, @grid.projection) and @pass.has_sweep_angles(@sweep_angles)
 
 pub fn Scene.new(pass: Pass, grid: Grid) -> Scene {
   proved require pass.is_whole()
@@ -127,4 +128,58 @@ pub fn Scene.angle(self, pixel: Size) -> Angle {
 
   if @pass.view is :sweep(_) { return @sweep_angles[pixel % @pass.scanner.columns] }
   @pass.angle(pixel) else panic("a placed pixel has an angle")
+}
+
+pub spec fn Scene.is_ordinary(self) -> Bool {
+  @grid.is_ordinary() and is_ordinary(@pass.scanner.max_spacing)
+}
+
+// Whether the pixel's own latitude and longitude put it near the cell. This asks nothing of
+// footprints or weights.
+pub spec fn Scene.is_near(self, pixel: Int, cell: Int) -> Bool {
+  opaque
+
+  cells = @grid.window()
+  place_of(@pass, @grid.projection, pixel) is some(point)
+    and @grid.is_near(cells.row_of(cell), cells.column_of(cell), point, @pass.scanner.max_spacing)
+}
+
+pub proof fn pixels_reach_only_near_cells(scene: Scene) {
+  claim every pixel in 0..scene.pixel_count() {
+    every cell in 0..scene.grid.cell_count() {
+      if scene.is_ordinary() and scene.reaches(pixel, cell) { scene.is_near(pixel, cell) }
+    }
+  }
+
+  prove every pixel in 0..scene.pixel_count() {
+    every cell in 0..scene.grid.cell_count() {
+      if scene.is_ordinary() and scene.reaches(pixel, cell) { scene.is_near(pixel, cell) }
+    }
+  } by {
+    reached_cell_is_near(scene, pixel, cell)
+  }
+}
+
+proof fn reached_cell_is_near(scene: Scene, pixel: Int, cell: Int) {
+  require scene.is_ordinary(), scene.reaches(pixel, cell)
+
+  claim scene.is_near(pixel, cell)
+
+  unfold scene.weight(pixel, cell)
+  unfold scene.placed(pixel)
+  unfold scene.is_near(pixel, cell)
+  unfold scene.swath.places(scene.pass, scene.grid.projection)
+  (pixels, cells) = (scene.pass.window(), scene.grid.window())
+  unfold pixels.row_of(pixel)
+  unfold pixels.column_of(pixel)
+  if scene.swath.footprint(pixels.row_of(pixel), pixels.column_of(pixel)) is some(footprint) {
+    spacing = scene.pass.scanner.max_spacing
+    small_footprint_stays_near(
+      scene.grid,
+      footprint,
+      spacing,
+      cells.row_of(cell),
+      cells.column_of(cell),
+    )
+  }
 }
