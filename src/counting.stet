@@ -12,11 +12,7 @@ pub fn add_up(counts: [Size]) -> Int {
   claim result == counts.sum()
 
   var total = 0
-  for at, count in counts {
-    invariant total + counts[at..].sum() == counts.sum()
-
-    total += count
-  }
+  for count in counts { total += count }
 
   total
 }

@@ -8,6 +8,7 @@ pub proof fn short_step_has_short_parts(x: F64, y: F64, spacing: F64) {
     x.abs() <= 1.001 * spacing and y.abs() <= 1.001 * spacing
   }
 
+  // The prover follows rounding only where the squares can't be huge.
   if is_ordinary(spacing) and x * x + y * y < spacing * spacing {
     prove x.abs() <= 1e25 and y.abs() <= 1e25
   }
@@ -35,7 +36,6 @@ pub proof fn short_span_stays_near(offset: F64, half: F64, index: Int, size: F64
 
   claim is_near(offset, index, size, spacing)
 
-  prove center.abs() <= 1e40
   truncates(center - half + 1.0, index)
   truncates(center + half + 1.0, index)
   lies_in_span(center, half, F64(index))

@@ -93,7 +93,20 @@ fn resample_tile(scene: Scene, tile: Window, blocks: [Block], reaching: [Size]) 
   claim result.is_right(scene) and result.fills(tile, scene)
 
   proof unfold has_all_reaching(reaching, blocks, scene, tile)
-  if reaching.is_empty() { return Patch.empty(scene.pass.brightness.size) }
+
+  // A pixel whose block isn't listed can't reach the tile, so it's safe to leave out.
+  prove every pixel in 0..scene.pixel_count() {
+    scene.stays_out(pixel, tile) or reaching.has(block_of(scene, pixel))
+  }
+
+  if reaching.is_empty() {
+    // So this tile adds nothing to the count of covered cells.
+    prove count_in(grid, scene.reached_cells(), tile) == 0 by {
+      unfold count_in(grid, scene.reached_cells(), tile)
+    }
+
+    return Patch.empty(scene.pass.brightness.size)
+  }
 
   var sums = Sums.new(scene, tile)
   for done, at in reaching {
@@ -173,11 +186,6 @@ fn survey(scene: Scene, pixels: Window) -> Block {
   for row in pixels.top..pixels.bottom {
     invariant block.placed == count_before(swath, placed, pixels, row, pixels.left)
     invariant block.skipped == count_before(swath, skipped, pixels, row, pixels.left)
-    invariant every pixel in 0..scene.pixel_count() {
-      if swath.is_in(pixel, pixels) and swath.row_of(pixel) < row {
-        scene.stays_in(pixel, block.cells)
-      }
-    }
 
     for column in pixels.left..pixels.right {
       invariant block.placed == count_before(swath, placed, pixels, row, column)

@@ -165,13 +165,7 @@ proof fn reached_cell_is_near(scene: Scene, pixel: Int, cell: Int) {
 
   claim scene.is_near(pixel, cell)
 
-  unfold scene.weight(pixel, cell)
-  unfold scene.placed(pixel)
-  unfold scene.is_near(pixel, cell)
-  unfold scene.swath.places(scene.pass, scene.grid.projection)
   (pixels, cells) = (scene.pass.window(), scene.grid.window())
-  unfold pixels.row_of(pixel)
-  unfold pixels.column_of(pixel)
   if scene.swath.footprint(pixels.row_of(pixel), pixels.column_of(pixel)) is some(footprint) {
     spacing = scene.pass.scanner.max_spacing
     small_footprint_stays_near(

@@ -95,11 +95,7 @@ fn Tiling.list(self, edit lists: [List<Size>], window: Window, at: Size) {
       every across in left..right { @is_listed(lists, above, across, at) }
     }
 
-    for across in left..right {
-      invariant every before in left..across { @is_listed(lists, down, before, at) }
-
-      lists[down * @across() + across].push(at)
-    }
+    for across in left..right { lists[down * @across() + across].push(at) }
   }
 
   prove every row in window.top..window.bottom {
