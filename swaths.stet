@@ -5,7 +5,7 @@ import ./src/counting { add_up }
 import ./src/grid { Grid }
 import ./src/pass { Array, Pass, beyond_horizon, in_degrees }
 import ./src/resample { resample }
-import ./src/scene { Scene, pixels_reach_only_near_cells }
+import ./src/scene { Scene, pixels_reach_where_they_lie }
 
 // Why a pass was refused.
 pub type Problem =
@@ -98,6 +98,15 @@ export fn Mosaic.add(edit self, pass: Pass) -> Report fails Problem {
     }
   }
 
+  // No pixel that's placed is lost: the cell that it lies in isn't left empty.
+  claim if succeeds and scene.is_ordinary() and scene.has_modest_pixels() {
+    every cell in 0..@composite.cell_count() {
+      every pixel in 0..scene.pixel_count() {
+        if scene.lands_in(pixel, cell) { @sources()[cell] is not none }
+      }
+    }
+  }
+
   // A cell never goes blank, and only ever comes to name this pass.
   claim if succeeds {
     every cell in 0..@composite.cell_count() {
@@ -147,7 +156,7 @@ export fn Mosaic.add(edit self, pass: Pass) -> Report fails Problem {
   won_cells = @composite.overlay(pass, coverage.patches)
   proof {
     won_cells_show_the_scene(@composite, old @composite, scene, coverage.patches)
-    pixels_reach_only_near_cells(scene)
+    pixels_reach_where_they_lie(scene)
   }
 
   Report {

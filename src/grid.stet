@@ -1,6 +1,10 @@
 // The caller's grid, and how a footprint weighs on its cells.
 
 import ./footprint { Footprint }
+import ./own_cell {
+  blur_thickens, is_half_a_cell_away, lies_in, rim_is_beyond_own_cell, span_has_own_cell,
+  is_few_cells, weight_is_above_zero,
+}
 import ./projection { Length, Point, Projection }
 import ./reach { first_after, is_near, is_ordinary, is_short, short_span_stays_near }
 import ./window { Window }
@@ -129,4 +133,45 @@ pub proof fn small_footprint_stays_near(
   (x, y) = (footprint.center.x - grid.left, grid.top - footprint.center.y)
   short_span_stays_near(x, ellipse.half_width, column, grid.cell_size, spacing)
   short_span_stays_near(y, ellipse.half_height, row, grid.cell_size, spacing)
+}
+
+pub spec fn Grid.holds(self, row: Int, column: Int, point: Point) -> Bool {
+  lies_in(point.x - @left, column, @cell_size) and lies_in(@top - point.y, row, @cell_size)
+}
+
+pub proof fn footprint_reaches_own_cell(
+  grid: Grid,
+  footprint: Footprint,
+  spacing: F64,
+  row: Size,
+  column: Size,
+) {
+  spec ellipse = grid.ellipse(footprint)
+
+  require grid.is_ordinary(), is_ordinary(spacing), spacing <= 800.0 * grid.cell_size
+  require footprint.is_at_most(1.002 * spacing)
+  require footprint.center.x.abs() <= 4e38, footprint.center.y.abs() <= 4e38
+  require grid.window().has(row, column), grid.holds(row, column, footprint.center)
+
+  claim ellipse.spans(row, column)
+  claim ellipse.weight(row, column) > 0.0
+
+  is_half_a_cell_away(footprint.center.x - grid.left, F64(column), grid.cell_size)
+  is_half_a_cell_away(grid.top - footprint.center.y, F64(row), grid.cell_size)
+
+  is_few_cells(footprint.across.x, spacing, grid.cell_size)
+  is_few_cells(footprint.across.y, spacing, grid.cell_size)
+  is_few_cells(footprint.along.x, spacing, grid.cell_size)
+  is_few_cells(footprint.along.y, spacing, grid.cell_size)
+  per_meter = 1.0 / grid.cell_size
+  (a, b) = (footprint.across.x * per_meter, footprint.along.x * per_meter)
+  (c, d) = (-footprint.across.y * per_meter, -footprint.along.y * per_meter)
+  blur_thickens(a, b, c, d)
+
+  (xx, yy, xy) = (a * a + b * b + blur * blur, c * c + d * d + blur * blur, a * c + b * d)
+  (x, y) = (F64(column) - ellipse.column, F64(row) - ellipse.row)
+  rim_is_beyond_own_cell(xx, yy, xy, xx * yy - xy * xy, x, y)
+  weight_is_above_zero(1.0 - (ellipse.a * x * x + ellipse.b * x * y + ellipse.c * y * y))
+  span_has_own_cell(ellipse.column, ellipse.half_width, column)
+  span_has_own_cell(ellipse.row, ellipse.half_height, row)
 }

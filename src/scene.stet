@@ -2,7 +2,7 @@
 // order of work, and the claims about resampling are stated in those terms.
 
 import ./footprint { Swath, place_of }
-import ./grid { Ellipse, Grid, small_footprint_stays_near }
+import ./grid { Ellipse, Grid, footprint_reaches_own_cell, small_footprint_stays_near }
 import ./pass { Angle, Pass, beyond_horizon }
 import ./reach { is_ordinary }
 import ./window { Window }
@@ -130,6 +130,7 @@ pub fn Scene.angle(self, pixel: Size) -> Angle {
   @pass.angle(pixel) else panic("a placed pixel has an angle")
 }
 
+// Whether the sizes are in the ranges that the proofs about distance cover.
 pub spec fn Scene.is_ordinary(self) -> Bool {
   @grid.is_ordinary() and is_ordinary(@pass.scanner.max_spacing)
 }
@@ -144,36 +145,59 @@ pub spec fn Scene.is_near(self, pixel: Int, cell: Int) -> Bool {
     and @grid.is_near(cells.row_of(cell), cells.column_of(cell), point, @pass.scanner.max_spacing)
 }
 
-pub proof fn pixels_reach_only_near_cells(scene: Scene) {
+// A footprint that's longer still could be too thin, for its length, to survive rounding.
+pub spec fn Scene.has_modest_pixels(self) -> Bool {
+  @pass.scanner.max_spacing <= 800.0 * @grid.cell_size
+}
+
+// Whether the pixel isn't skipped, and its latitude and longitude lie in the cell.
+pub spec fn Scene.lands_in(self, pixel: Int, cell: Int) -> Bool {
+  opaque
+
+  cells = @grid.window()
+  0 <= cell < cells.area()
+    and @placed(pixel) is not none
+    and place_of(@pass, @grid.projection, pixel) is some(point)
+    and @grid.holds(cells.row_of(cell), cells.column_of(cell), point)
+}
+
+// Whether the pixel reaches the cell if it lands there, and only if it's near.
+spec fn Scene.reaches_rightly(self, pixel: Int, cell: Int) -> Bool {
+  (if @reaches(pixel, cell) { @is_near(pixel, cell) } else { true })
+    and (if @has_modest_pixels() and @lands_in(pixel, cell) { @reaches(pixel, cell) } else { true })
+}
+
+pub proof fn pixels_reach_where_they_lie(scene: Scene) {
   claim every pixel in 0..scene.pixel_count() {
     every cell in 0..scene.grid.cell_count() {
-      if scene.is_ordinary() and scene.reaches(pixel, cell) { scene.is_near(pixel, cell) }
+      if scene.is_ordinary() { scene.reaches_rightly(pixel, cell) }
     }
   }
 
   prove every pixel in 0..scene.pixel_count() {
     every cell in 0..scene.grid.cell_count() {
-      if scene.is_ordinary() and scene.reaches(pixel, cell) { scene.is_near(pixel, cell) }
+      if scene.is_ordinary() { scene.reaches_rightly(pixel, cell) }
     }
   } by {
-    reached_cell_is_near(scene, pixel, cell)
+    pixel_reaches_where_it_lies(scene, pixel, cell)
   }
 }
 
-proof fn reached_cell_is_near(scene: Scene, pixel: Int, cell: Int) {
-  require scene.is_ordinary(), scene.reaches(pixel, cell)
+proof fn pixel_reaches_where_it_lies(scene: Scene, pixel: Size, cell: Size) {
+  require scene.is_ordinary(), pixel < scene.pixel_count(), cell < scene.grid.cell_count()
 
-  claim scene.is_near(pixel, cell)
+  claim scene.reaches_rightly(pixel, cell)
 
   (pixels, cells) = (scene.pass.window(), scene.grid.window())
+  (row, column) = (cells.row_of(cell), cells.column_of(cell))
+  spacing = scene.pass.scanner.max_spacing
   if scene.swath.footprint(pixels.row_of(pixel), pixels.column_of(pixel)) is some(footprint) {
-    spacing = scene.pass.scanner.max_spacing
-    small_footprint_stays_near(
-      scene.grid,
-      footprint,
-      spacing,
-      cells.row_of(cell),
-      cells.column_of(cell),
-    )
+    if scene.reaches(pixel, cell) {
+      small_footprint_stays_near(scene.grid, footprint, spacing, row, column)
+    }
+
+    if scene.has_modest_pixels() and scene.lands_in(pixel, cell) {
+      footprint_reaches_own_cell(scene.grid, footprint, spacing, row, column)
+    }
   }
 }
