@@ -85,13 +85,6 @@ pub fn Sums.add_block(edit self, scene: Scene, pixels: Window) {
 
   spec swath = scene.pass.window()
   for row in pixels.top..pixels.bottom {
-    invariant every pixel in 0..scene.pixel_count() {
-      if (old self).has_added(scene, pixel)
-          or (swath.is_in(pixel, pixels) and swath.row_of(pixel) < row) {
-        @has_added(scene, pixel)
-      }
-    }
-
     for column in pixels.left..pixels.right {
       invariant every pixel in 0..scene.pixel_count() {
         if (old self).has_added(scene, pixel)
@@ -119,9 +112,6 @@ inline fn Sums.add_pixel(edit self, scene: Scene, pixel: Size, ellipse: Ellipse)
   window = ellipse.window(@cells)
   for row in window.top..window.bottom {
     invariant @cells == old @cells and @is_from(scene)
-    invariant every slot in 0..@heaviest.size {
-      if @cells.row_of(slot) < row or not @cells.is_in(slot, window) { @counts(scene, pixel, slot) }
-    }
 
     for column in window.left..window.right {
       invariant every slot in 0..@heaviest.size {
