@@ -9,7 +9,7 @@ Build the crate, and run the small batch job in hosts/rust. It simulates five MO
     stet build --lib rust swaths.stet -o dist/rust
     cargo run --release --manifest-path hosts/rust/Cargo.toml -- dist/ice.ppm
 
-On four cores, a pass of 9 million pixels takes under a second on a 1 km grid of 31 million cells, and the job peaks at 1.6 GB. One of 145 million pixels takes 7 seconds and 5.7 GB on a 500 m grid.
+On four cores, a pass of 9 million pixels takes about a second on a 1 km grid of 31 million cells, and the job peaks at 1.7 GB. One of 145 million pixels takes 7 to 10 seconds and 5.7 GB on a 500 m grid.
 
 ## Use it
 Add `stet_swaths = { path = "dist/rust" }` to your dependencies.
@@ -68,15 +68,39 @@ fn main() -> Result<(), Box<dyn std::error::Error>> {
 - `borrowed::mosaic_add` takes slices in place of `Vec`s. `cargo doc` describes every field and error.
 
 ## What's proved
-The proofs take as given which pixels of a pass are skipped, which cells it covers, and its angle, brightness and heaviest pixel in each. For any of those, and any call that returns:
-- A new map is empty. Adding a pass either leaves a cell alone, or gives it that pass's id and all of that pass's layers. No cell goes blank again, and no two passes have the same id.
+A pixel *reaches* a cell if its weight there is above zero.
+
+**Which pass supplies a cell**
+- A new map is empty. Adding a pass either leaves a cell alone, or gives it that pass's id and all of that pass's layers. No cell goes blank again.
 - Each cell goes to the smallest viewing angle, then the newest pass, and then the highest id.
-- A cell's categories are those of one pixel of the pass that it names. An empty cell has no category, and its brightness is NaN.
-- A pass is refused just when its id is taken, its layers or arrays don't fit, or all of its readings were skipped. The map is then unchanged.
+- A pass competes for every cell that one of its pixels reaches, and changes no other.
+
+**What a cell holds**
+- Its categories and its viewing angle are those of one pixel, which weighs as much there as any of that pass's. A zenith angle that you gave is only rounded, to 0.01°.
+- Its brightness lies between two readings that reach it, and is NaN just when none does. That holds because each mean is clamped to its readings' range. That it's the weighted mean is only tested.
+- An empty cell has no category, and its brightness and angle are NaN.
+
+**Where ice is drawn**
+- A pixel is skipped just when the rules in NOTES.md say so, as they do for a stray scan.
+- However corrupt the positions are, a cell that a pass wins lies near the position given for one of its pixels: within 1.5 × `max_spacing` plus one cell, on each axis.
+- If a pixel has a reading and isn't skipped, the cell that it lies in isn't left empty. This needs `max_spacing` to be at most 800 cells.
+
+The last two cover cells and `max_spacing` from 1 m to a million km, on a grid of up to a billion cells a side whose corner is within a billion km of the pole.
+
+**Refusals and reports**
+- A pass is refused just when its id is taken, its layers or arrays don't fit, or it has readings and all of them were skipped. The reason that's given is true, and the map is unchanged.
+- The ids that are taken are just those of the passes that were accepted. The grid never changes.
+- The three counts in a `Report` are exact.
+- Reading a layer that exists never panics. Nor does adding a pass, unless the map already has 2³² passes, or a sweep's angle comes out beyond 90°, which only a test rules out.
+
+**Where the proofs stop.** They take as given where the projection puts a latitude and longitude, and what angle a sweep has at each column. They use the code's own formulas for the distance between two pixels and for a pixel's weight, so those are proved only as far as "Where ice is drawn" goes. They say nothing of a call that runs out of memory, or of the conversions to and from Rust. And no proof can tell whether a position is true: rule 4 in NOTES.md says which wrong ones get through.
 
 ## What's only tested
 - The projections, against published examples from Snyder, EPSG and NSIDC.
-- Footprints, weights, angles, means and skipped pixels, by examples and against a slow, plain resampler on damaged passes. That includes having no holes, no smears and no brightness outside the pixels' range.
-- The whole library from Rust, on simulated orbits whose winners are known from their geometry. It hasn't been run on real satellite data.
+- A sweep's angles, by examples and at the widest sweeps that are allowed.
+- The shapes of footprints, the weights and the means, by examples and against a slow, plain resampler on damaged passes around both poles.
+- That a swath has no holes between its pixels, and that the size of the tiles and the number of cores make no difference.
+- The whole library from Rust, on simulated orbits over both poles whose winners are known from their geometry. That includes a scan that's moved whole, times that are under a microsecond apart, and threads that share a map. It hasn't been run on real satellite data.
 
-Ranges of arguments, indexes and overflow are checked at run time, and reach Rust as errors.
+## What's checked at run time
+The ranges of arguments, such as a grid's size, a sweep's width and a layer's number, are checked on every call, and reach Rust as errors. So do the two panics above.
