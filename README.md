@@ -91,14 +91,14 @@ The last two cover cells and `max_spacing` from 1 m to a million km, on a grid o
 - A pass is refused just when its id is taken, its layers or arrays don't fit, or it has readings and all of them were skipped. The reason that's given is true, and the map is unchanged.
 - The ids that are taken are just those of the passes that were accepted. The grid never changes.
 - The three counts in a `Report` are exact.
-- Reading a layer that exists never panics. Nor does adding a pass, unless the map already has 2³² passes, or a sweep's angle comes out beyond 90°, which only a test rules out.
+- Reading a layer that exists never panics. Nor does adding a pass, unless the map already has 2³² passes, or a sweep's angle comes out outside 0 to 90°, which only a test rules out.
 
-**Where the proofs stop.** They take as given where the projection puts a latitude and longitude, and what angle a sweep has at each column. They use the code's own formulas for the distance between two pixels and for a pixel's weight, so those are proved only as far as "Where ice is drawn" goes. They say nothing of a call that runs out of memory, or of the conversions to and from Rust. And no proof can tell whether a position is true: rule 4 in NOTES.md says which wrong ones get through.
+**Where the proofs stop.** They take as given where the projection puts a latitude and longitude, and what angle a sweep has at each column. They use the code's own tests for a missing reading or angle, and its own formula for the distance between two pixels. Of the formula for a weight, they show only what "Where ice is drawn" says. They say nothing of a call that runs out of memory, or of the conversions to and from Rust. And no proof can tell whether a position is true: rule 4 in NOTES.md says which wrong ones get through.
 
 ## What's only tested
 - The projections, against published examples from Snyder, EPSG and NSIDC.
 - A sweep's angles, by examples and at the widest sweeps that are allowed.
-- The shapes of footprints, the weights and the means, by examples and against a slow, plain resampler on damaged passes around both poles.
+- Which readings and angles are missing, the shapes of footprints, the weights and the means, by examples and against a slow, plain resampler on damaged passes around both poles.
 - That a swath has no holes between its pixels, and that the size of the tiles and the number of cores make no difference.
 - The whole library from Rust, on simulated orbits over both poles whose winners are known from their geometry. That includes a scan that's moved whole, times that are under a microsecond apart, and threads that share a map. It hasn't been run on real satellite data.
 
