@@ -88,13 +88,13 @@ test "a pass that's empty or misses the grid is accepted" {
   expect mosaic.cells() == mosaic_of([]).cells()
 }
 
-test "a pass over the other pole paints nothing" {
+test "a pass over the other pole is accepted, and paints nothing" {
   (seen, mapped) = each((Pole.north, Pole.south), (Pole.south, Pole.north))
   var mosaic = Mosaic.new(polar_grid(24, 1500.0, mapped), 2, 1)
   var sample = bow_tie(20, 20, 10, 0.0).around(seen)
 
-  // The other pole is stretched around the map's rim, so only this lets its pixels be neighbors.
-  sample.scanner.max_spacing = 2_000_000.0
+  // The other pole is stretched around the map's rim, so only the larger lets pixels be neighbors.
+  sample.scanner.max_spacing = each(6000.0, 2_000_000.0)
   report = sample.lend(pass => mosaic.add(pass))
   expect report.covered_cells == 0 and mosaic.cells() == mosaic_of([]).cells()
 }

@@ -99,6 +99,16 @@ fn a_scan_that_is_moved_whole_is_skipped_like_one_that_is_missing() {
 }
 
 #[test]
+fn an_antarctic_pass_is_accepted_on_an_arctic_map_and_wins_nothing() {
+    let mut pass = receive(0, 201);
+    for latitude in &mut pass.latitudes {
+        *latitude = -*latitude;
+    }
+    let report = mosaic_of(&arctic_grid(200), &[]).add(&pass).unwrap();
+    assert_eq!((report.covered_cells, report.won_cells), (0, 0));
+}
+
+#[test]
 fn a_repeat_of_the_same_track_goes_to_the_newer_pass() {
     let older = receive(1, 101);
     let newer = Pass { id: 0, time: receive(2, 101).time, ..older.clone() };
