@@ -140,9 +140,12 @@ export fn Mosaic.add(edit self, pass: Pass) -> Report fails Problem {
       and result.won_cells == @composite.cells_of(pass.id)
   }
 
+  // A pass that misses the grid is never refused for what the map does to its pixels.
   claim fails
     == ((old self).refusal(pass) is not none
-      or (not scene.placed_pixels().has(true) and scene.skipped_pixels().has(true)))
+      or (not scene.placed_pixels().has(true)
+        and scene.skipped_pixels().has(true)
+        and not scene.lies_elsewhere()))
   claim if fails Problem(problem) { problem == ((old self).refusal(pass) else :nothing_placed) }
   claim if fails { identical(self, old self) }
   claim never panics except [beyond_horizon, too_many_passes]

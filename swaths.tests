@@ -1,4 +1,4 @@
-import ./src/projection { Length, Pole }
+import ./src/projection { Length, Method, Pole, Projection }
 import ./src/samples { Sample, bow_tie, polar_grid }
 
 const small_grid = polar_grid(24, 1500.0)
@@ -97,6 +97,30 @@ test "a pass over the other pole is accepted, and paints nothing" {
   sample.scanner.max_spacing = each(6000.0, 2_000_000.0)
   report = sample.lend(pass => mosaic.add(pass))
   expect report.covered_cells == 0 and mosaic.cells() == mosaic_of([]).cells()
+}
+
+type Latitude = Int where -89 <= it <= 89
+
+test "a sound pass is accepted wherever on Earth it lies" (
+  latitude: Latitude,
+  longitude: i8,
+  method: Method,
+  pole: Pole,
+) {
+  // Its pixels are 1.1 km apart on the ground.
+  var sample = bow_tie(3, 3, 1, 0.0)
+  sample.scanner.max_spacing = 2500.0
+  for at in 0..9 {
+    eastward = 0.01 * F64(at % 3) / F64(latitude).to_radians().cos()
+    sample.latitudes[at] = F32(F64(latitude) + 0.01 * F64(at / 3))
+    sample.longitudes[at] = F32(F64(longitude) + eastward)
+  }
+
+  arctic = polar_grid(24, 250_000.0)
+  grid = Grid { ..arctic, projection: Projection { ..arctic.projection, method, pole } }
+  var mosaic = Mosaic.new(grid, 2, 1)
+  report = sample.lend(pass => mosaic.add(pass))
+  expect report.skipped_pixels == 0 or report.covered_cells == 0
 }
 
 test "a map may have categories alone" {

@@ -24,6 +24,12 @@ pub fn Grid.cell_count(self) -> Size { @columns * @rows }
 
 pub fn Grid.window(self) -> Window { Window { left: 0, top: 0, right: @columns, bottom: @rows } }
 
+// Whether the point lies on the grid, or on its edge.
+pub fn Grid.has(self, point: Point) -> Bool {
+  0.0 <= point.x - @left <= F64(@columns) * @cell_size
+    and 0.0 <= @top - point.y <= F64(@rows) * @cell_size
+}
+
 // A footprint is blurred by a circle of this radius, in cells. It's over half a cell's diagonal, so
 // a pixel that's much smaller than a cell still reaches the center of the one that it's in.
 const blur = 0.75

@@ -19,6 +19,14 @@ fn ellipse_at(x: F64, y: F64, across: Step, along: Step) -> Ellipse {
   grid.ellipse(Footprint { center: Point { x, y }, across, along })
 }
 
+test "a grid has the points up to its edges, and none beyond" {
+  low = Grid { ..grid, rows: 3 }
+  expect low.has(Point { x: each(-105.0, 105.0), y: each(105.0, 75.0) })
+  for (x, y) in [(-105.1, 90.0), (105.1, 90.0), (0.0, 105.1), (0.0, 74.9)] {
+    expect not low.has(Point { x, y })
+  }
+}
+
 test "weight is greatest at the pixel's center, and reaches farther along its long axis" {
   slanted = ellipse_at(20.0, 10.0, Step { x: 40.0, y: 40.0 }, Step { x: -5.0, y: 5.0 })
   expect slanted.weight(9, 12).is_near(1.0, 1e-12)

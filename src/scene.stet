@@ -49,6 +49,14 @@ pub spec fn Scene.skipped_pixels(self) -> [Bool] {
   range_list(0, @pixel_count()).map(pixel => @pass.has_reading(pixel) and @placed(pixel) is none)
 }
 
+// Whether the pass has positions, and they all lie off the grid.
+pub spec fn Scene.lies_elsewhere(self) -> Bool {
+  (any pixel in 0..@pixel_count() { place_of(@pass, @grid.projection, pixel) is not none })
+    and every pixel in 0..@pixel_count() {
+      if place_of(@pass, @grid.projection, pixel) is some(point) { not @grid.has(point) }
+    }
+}
+
 // How much the pixel weighs in the cell.
 pub spec fn Scene.weight(self, pixel: Int, cell: Int) -> F64 {
   opaque
