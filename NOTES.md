@@ -26,5 +26,5 @@
 - A pixel is also skipped if it's a stray: the same pixels of the scans before and after it are both `rows_per_scan` × `max_spacing` or more from it, but within twice that of each other. So a real scan is skipped if the two around it are wrong in the same way.
 - Longitudes may run from -360 to 360, and zenith angles from 0 to 90. Anything else is missing.
 - The last scan may be cut short, but the last row may not.
-- A pass that has no readings, or misses the grid, is accepted and wins nothing.
+- A pass that has no readings, or misses the grid, is accepted and wins nothing. In the other hemisphere the map stretches sound pixels beyond `max_spacing`, so the report counts many of those as skipped.
 - Parts of one orbit that are added separately each need an id, and compete where they meet.

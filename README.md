@@ -88,7 +88,7 @@ A pixel *reaches* a cell if its weight there is above zero.
 The last two cover cells and `max_spacing` from 1 m to a million km, on a grid of up to a billion cells a side whose corner is within a billion km of the pole.
 
 **Refusals and reports**
-- A pass is refused just when its id is taken, its layers or arrays don't fit, or it has readings and all of them were skipped. The reason that's given is true, and the map is unchanged.
+- A pass is refused just when its id is taken, its layers or arrays don't fit, or it has readings and all of them were skipped, unless it has positions and they all lie off the grid. The reason that's given is true, and the map is unchanged.
 - The ids that are taken are just those of the passes that were accepted. The grid never changes.
 - The three counts in a `Report` are exact.
 - Reading a layer that exists never panics. Nor does adding a pass, unless the map already has 2³² passes, or a sweep's angle comes out outside 0 to 90°, which only a test rules out.

@@ -17,7 +17,8 @@ pub type Problem =
   | partial_row
   // This array doesn't have one value for each latitude.
   | wrong_size(Array)
-  // The pass has readings, but not one of them could be placed.
+  // The pass has readings, but not one of them could be placed. A pass that has positions, all off
+  // the grid, is accepted instead.
   | nothing_placed
 
 Problem is Shown {
@@ -152,9 +153,11 @@ export fn Mosaic.add(edit self, pass: Pass) -> Report fails Problem {
 
   if @refusal(pass) is some(problem) { fail problem }
 
-  // This is most likely a mistake in units, which would otherwise just leave the map blank.
+  // Skipping every pixel is most likely a mistake in units, which would otherwise just leave the
+  // map blank. But far from its pole, the map itself stretches sound pixels beyond max_spacing.
   coverage = resample(pass, @grid)
-  if coverage.placed_pixels == 0 and coverage.skipped_pixels > 0 { fail :nothing_placed }
+  is_all_skipped = coverage.placed_pixels == 0 and coverage.skipped_pixels > 0
+  if is_all_skipped and not Scene.new(pass, @grid).misses_grid() { fail :nothing_placed }
 
   won_cells = @composite.overlay(pass, coverage.patches)
   proof {

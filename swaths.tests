@@ -135,9 +135,11 @@ test "a refused pass changes nothing, and can be sent again" {
   good = Sample { ..bow_tie(9, 8, 2, 45.0), id: 1 }
   var in_kilometers = copy good
   in_kilometers.scanner.max_spacing = 6.0
+  unknown = List.filled(good.latitudes.size, F32(-999.0))
 
   expect in_kilometers.lend(pass => mosaic.add(pass)) fails :nothing_placed
   good.lend(pass => {
+    expect mosaic.add(Pass { ..pass, latitudes: unknown }) fails :nothing_placed
     expect mosaic.add(Pass { ..pass, id: 0 }) fails :duplicate_id(0)
     expect mosaic.add(Pass { ..pass, categories: [] }) fails :wrong_layers(2, 1)
     expect mosaic.add(Pass { ..pass, latitudes: pass.latitudes[1..] }) fails :partial_row

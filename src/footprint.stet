@@ -32,9 +32,9 @@ pub spec fn Swath.has(self, row: Int, column: Int) -> Bool {
   0 <= row < @rows and 0 <= column < @scanner.columns
 }
 
-pub spec fn Swath.point(self, pixel: Int) -> Point? { (try @positions.get(pixel)).point() }
+pub fn Swath.point(self, pixel: Int) -> Point? { (try @positions.get(pixel)).point() }
 
-spec fn Position.point(self) -> Point? {
+fn Position.point(self) -> Point? {
   if @is_known() { Point { x: F64(@x), y: F64(@y) } } else { none }
 }
 
@@ -162,7 +162,7 @@ inline fn Swath.step(self, from: Position, to: Position) -> Step? {
   if from.is_within(@scanner.max_spacing, to) { from.step_to(to) } else { none }
 }
 
-spec fn Position.is_known(self) -> Bool { @x.is_finite() and @y.is_finite() }
+fn Position.is_known(self) -> Bool { @x.is_finite() and @y.is_finite() }
 
 // False if either position is missing.
 inline fn Position.is_within(self, meters: F64, other: Position) -> Bool {

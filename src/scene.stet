@@ -57,6 +57,26 @@ pub spec fn Scene.lies_elsewhere(self) -> Bool {
     }
 }
 
+pub fn Scene.misses_grid(self) -> Bool {
+  claim never panics
+  claim result == @lies_elsewhere()
+
+  proof unfold @swath.places(@pass, @grid.projection)
+  var has_position = false
+  for pixel in 0..@pixel_count() {
+    invariant has_position == any earlier in 0..pixel { @swath.point(earlier) is not none }
+    invariant every earlier in 0..pixel {
+      if @swath.point(earlier) is some(point) { not @grid.has(point) }
+    }
+
+    point = @swath.point(pixel) else continue
+    if @grid.has(point) { return false }
+    has_position = true
+  }
+
+  has_position
+}
+
 // How much the pixel weighs in the cell.
 pub spec fn Scene.weight(self, pixel: Int, cell: Int) -> F64 {
   opaque
