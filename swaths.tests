@@ -81,6 +81,17 @@ test "the report counts what was skipped, covered and won" {
     == Report { ..first, won_cells: 0 }
 }
 
+test "scans whose positions are stuck at one place are skipped like ones that are missing" {
+  var stuck = bow_tie(11, 16, 4, 0.0), missing = bow_tie(11, 16, 4, 0.0)
+  stuck.latitudes[44..132].fill(each(F32(89.87), F32(0.0)))
+  stuck.longitudes[44..132].fill(0.0)
+  missing.latitudes[44..132].fill(F32.nan())
+
+  var mosaic = mosaic_of([])
+  expect stuck.lend(pass => mosaic.add(pass)).skipped_pixels == 88
+  expect mosaic.cells() == mosaic_of([missing]).cells()
+}
+
 test "a pass that's empty or misses the grid is accepted" {
   var mosaic = Mosaic.new(Grid { ..small_grid, left: 100_000.0 }, 2, 1)
   report = bow_tie(5, each(0, 4), 2, 0.0).lend(pass => mosaic.add(pass))
