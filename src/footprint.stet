@@ -8,6 +8,8 @@ import ./reach { is_ordinary, short_step_has_short_parts }
 // From one pixel to the next, in meters on the map.
 pub data Step { x: F64, y: F64 }
 
+inline fn Step.is_zero(self) -> Bool { @x == 0.0 and @y == 0.0 }
+
 pub spec fn Step.is_at_most(self, meters: F64) -> Bool { @x.abs() <= meters and @y.abs() <= meters }
 
 // An ellipse that reaches from a pixel's center to its neighbors' across and along the track.
@@ -88,15 +90,22 @@ spec fn Swath.is_near(self, row: Int, column: Int, down: Int, right: Int, meters
     and @position(row, column).is_within(meters, @position(row + down, column + right))
 }
 
+// Whether the two lie this close, and yet at different places.
+spec fn Swath.is_beside(self, row: Int, column: Int, down: Int, right: Int, meters: F64) -> Bool {
+  @is_near(row, column, down, right, meters)
+    and not @position(row, column).step_to(@position(row + down, column + right)).is_zero()
+}
+
 // NOTES.md's rule for which pixels have a footprint.
 spec fn Swath.is_believable(self, row: Int, column: Int) -> Bool {
   (height, spacing) = (@scanner.rows_per_scan, @scanner.max_spacing)
   reach = F64(height) * spacing
-  is_close_in_row = @is_near(row, column - 1, 0, 1, spacing) or @is_near(row, column, 0, 1, spacing)
+  is_close_in_row =
+    @is_beside(row, column - 1, 0, 1, spacing) or @is_beside(row, column, 0, 1, spacing)
   is_close_in_scan = ((height == 1 or row % height != 0)
-      and @is_near(row - 1, column, 1, 0, spacing))
-    or ((height == 1 or row % height != height - 1) and @is_near(row, column, 1, 0, spacing))
-  is_stray = @is_near(row - height, column, 2 * height, 0, 2.0 * reach)
+      and @is_beside(row - 1, column, 1, 0, spacing))
+    or ((height == 1 or row % height != height - 1) and @is_beside(row, column, 1, 0, spacing))
+  is_stray = @is_beside(row - height, column, 2 * height, 0, 2.0 * reach)
     and not @is_near(row - height, column, height, 0, reach)
     and not @is_near(row, column, height, 0, reach)
   is_close_in_row and is_close_in_scan and not is_stray

@@ -62,6 +62,12 @@ test "a real scan between two gaps in reception is kept" {
   expect placed_scans([F32.nan(), first, F32.nan()]) == [false, true, false]
 }
 
+test "a real scan is kept between two whose positions are filled with one value" {
+  swath = lattice([0.0, 10.0], [5000.0, 5000.0, 20.0, 30.0, 5000.0, 5000.0], rows_per_scan: 2)
+  row = each(0..6)
+  expect swath.size_at(row, 0) == if row / 2 == 1 { (10.0, 10.0) } else { none }
+}
+
 // These are the limits that rule 4 of NOTES.md gives.
 test "wrong scans are believed if they're close, at an end of the pass, or several in a row" {
   expect placed_scans([0.0, 20.0, 259.0, 60.0, 80.0]).all(is_placed => is_placed)

@@ -27,7 +27,7 @@ fn spacing(sample: Sample, grid: Grid, row: Int, column: Int, down: Int, right: 
   for sign in [-1, 1] {
     there = place(sample, grid, row + sign * down, column + sign * right) else continue
     is_same_scan = height == 1 or (row + sign * down) / height == row / height
-    if is_same_scan and length(minus(there, here)) < sample.scanner.max_spacing {
+    if is_same_scan and 0.0 < length(minus(there, here)) < sample.scanner.max_spacing {
       steps.push(if sign == 1 { minus(there, here) } else { minus(here, there) })
     }
   }
@@ -44,7 +44,7 @@ fn is_stray(sample: Sample, grid: Grid, row: Int, column: Int) -> Bool {
 
   reach = F64(height) * sample.scanner.max_spacing
   nearest = min(length(minus(here, before)), length(minus(here, after)))
-  nearest >= reach > length(minus(after, before)) / 2.0
+  nearest >= reach > length(minus(after, before)) / 2.0 > 0.0
 }
 
 data Spot { pixel: Size, center: Vector, across: Vector, along: Vector }
@@ -119,6 +119,8 @@ type Damage =
   | no_position
   | shifted(i8)
   | shifted_scan(u8)
+  | stuck(u8)
+  | repeated_row
   | no_reading(Bool)
   | no_readings
   | no_angle
@@ -146,6 +148,16 @@ test "it agrees with the plain version" (
         scan_size = rows_per_scan * columns
         for other, edit latitude in sample.latitudes {
           if other / scan_size == at / scan_size { latitude *= 1.0 - F32(amount) / 20_000.0 }
+        }
+      }
+      :stuck(count) => {
+        for other in at..min(at + Int(count), sample.latitudes.size) {
+          sample.repeat_position(at, other)
+        }
+      }
+      :repeated_row => {
+        for other in max(at - at % columns, columns)..at - at % columns + columns {
+          sample.repeat_position(other - columns, other)
         }
       }
       :no_reading(is_first) => sample.brightness[Int(is_first)][at] = F32.nan()

@@ -53,14 +53,8 @@ test "a swath has no holes and no overspill, and a ramp stays where it was" {
 }
 
 test "a swath whose pixels share their positions in twos has no holes" {
-  whole = bow_tie(20, 20, 1, 0.0)
-  var paired = copy whole
-  for at in 0..400 {
-    first = at / 40 * 40 + at % 20 / 2 * 2
-    paired.latitudes[at] = whole.latitudes[first]
-    paired.longitudes[at] = whole.longitudes[first]
-  }
-
+  var paired = bow_tie(20, 20, 1, 0.0)
+  for at in 0..400 { paired.repeat_position(at / 40 * 40 + at % 20 / 2 * 2, at) }
   expect cells_of(paired, polar_grid(60, 250.0)).all(found => found is not none)
 }
 

@@ -73,6 +73,11 @@ pub fn Sample.around(self, pole: Pole) -> Sample {
   }
 }
 
+pub fn Sample.repeat_position(edit self, from: Size, to: Size) {
+  @latitudes[to] = @latitudes[from]
+  @longitudes[to] = @longitudes[from]
+}
+
 pub fn Sample.lend<R: Owned, E>(self, use: fn(Pass) -> R fails E) -> R fails E {
   brightness = @brightness.map(layer => layer[..])
   categories = [@flags[..]]
