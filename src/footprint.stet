@@ -154,21 +154,21 @@ inline fn Swath.is_stray(self, row: Size, column: Size) -> Bool {
   (before, after) = (@position(row - height, column), @position(row + height, column))
   not before.is_within(reach, here)
     and not here.is_within(reach, after)
-    and before.is_within(2.0 * reach, after)
+    and before.is_beside(2.0 * reach, after)
 }
 
 inline fn Swath.position(self, row: Size, column: Size) -> Position {
   @positions[row * @scanner.columns + column]
 }
 
-// Returns none if either position is missing, or they're too far apart to be real neighbors.
+// Returns none if either position is missing, or they can't be real neighbors.
 inline fn Swath.step(self, from: Position, to: Position) -> Step? {
   claim if result is some(step) and is_ordinary(@scanner.max_spacing) {
     step.is_at_most(1.001 * @scanner.max_spacing) and from.is_known() and to.is_known()
   }
 
   proof short_step_has_short_parts(from.step_to(to).x, from.step_to(to).y, @scanner.max_spacing)
-  if from.is_within(@scanner.max_spacing, to) { from.step_to(to) } else { none }
+  if from.is_beside(@scanner.max_spacing, to) { from.step_to(to) } else { none }
 }
 
 fn Position.is_known(self) -> Bool { @x.is_finite() and @y.is_finite() }
@@ -177,6 +177,11 @@ fn Position.is_known(self) -> Bool { @x.is_finite() and @y.is_finite() }
 inline fn Position.is_within(self, meters: F64, other: Position) -> Bool {
   step = @step_to(other)
   step.x * step.x + step.y * step.y < meters * meters
+}
+
+// A position that repeats is stuck or a fill value, and says nothing of how pixels are spaced.
+inline fn Position.is_beside(self, meters: F64, other: Position) -> Bool {
+  @is_within(meters, other) and not @step_to(other).is_zero()
 }
 
 inline fn Position.step_to(self, other: Position) -> Step {
