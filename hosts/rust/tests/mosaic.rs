@@ -169,6 +169,22 @@ fn arrays_can_be_lent() {
 }
 
 #[test]
+fn a_grid_under_a_pixel_is_covered_unless_its_cells_are_refused_as_too_small() {
+    let (arctic, pass) = (arctic_grid(10), receive(0, 101));
+    let middle = 200 * 101 + 50;
+    let (latitude, longitude) = (pass.latitudes[middle].into(), pass.longitudes[middle].into());
+    let point = arctic.projection.locate(latitude, longitude).unwrap().unwrap();
+    for cell_size in [1e9, 1000.0, 1.0, 1e-80, 1e-200] {
+        let (left, top) = (point.x - 0.5 * cell_size, point.y + 0.5 * cell_size);
+        let grid = Grid { left, top, cell_size, rows: 1, columns: 1, ..arctic.clone() };
+        match Mosaic::new(&grid, 1, 1) {
+            Ok(mut mosaic) => assert_eq!(mosaic.add(&pass).unwrap().won_cells, 1, "{cell_size:e}"),
+            Err(error) => assert!(cell_size < 1.0 && error.to_string().contains("cell_size")),
+        }
+    }
+}
+
+#[test]
 fn mistakes_are_errors_that_leave_the_map_as_it_was() {
     let grid = arctic_grid(100);
     assert!(Mosaic::new(&Grid { cell_size: f64::NAN, ..grid.clone() }, 1, 1).is_err());
