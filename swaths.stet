@@ -91,7 +91,7 @@ export fn Mosaic.add(edit self, pass: Pass) -> Report fails Problem {
   }
 
   // No smears: however corrupt the other positions are, such a cell lies near one of the pixels.
-  claim if succeeds and scene.is_ordinary() {
+  claim if succeeds and scene.has_ordinary_spacing() {
     every cell in 0..@composite.cell_count() {
       if @sources()[cell] == pass.id {
         any pixel in 0..scene.pixel_count() { scene.is_near(pixel, cell) }
@@ -100,7 +100,7 @@ export fn Mosaic.add(edit self, pass: Pass) -> Report fails Problem {
   }
 
   // No pixel that's placed is lost: the cell that it lies in isn't left empty.
-  claim if succeeds and scene.is_ordinary() and scene.has_modest_pixels() {
+  claim if succeeds and scene.has_ordinary_spacing() and scene.has_modest_pixels() {
     every cell in 0..@composite.cell_count() {
       every pixel in 0..scene.pixel_count() {
         if scene.lands_in(pixel, cell) { @sources()[cell] is not none }

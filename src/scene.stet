@@ -158,10 +158,8 @@ pub fn Scene.angle(self, pixel: Size) -> Angle {
   @pass.angle(pixel) else panic("a placed pixel has an angle")
 }
 
-// Whether the sizes are in the ranges that the proofs about distance cover.
-pub spec fn Scene.is_ordinary(self) -> Bool {
-  @grid.is_ordinary() and is_ordinary(@pass.scanner.max_spacing)
-}
+// Whether `max_spacing` is in the range that the proofs about distance cover.
+pub spec fn Scene.has_ordinary_spacing(self) -> Bool { is_ordinary(@pass.scanner.max_spacing) }
 
 // Whether the pixel's own latitude and longitude put it near the cell. This asks nothing of
 // footprints or weights.
@@ -198,13 +196,13 @@ spec fn Scene.reaches_rightly(self, pixel: Int, cell: Int) -> Bool {
 pub proof fn pixels_reach_where_they_lie(scene: Scene) {
   claim every pixel in 0..scene.pixel_count() {
     every cell in 0..scene.grid.cell_count() {
-      if scene.is_ordinary() { scene.reaches_rightly(pixel, cell) }
+      if scene.has_ordinary_spacing() { scene.reaches_rightly(pixel, cell) }
     }
   }
 
   prove every pixel in 0..scene.pixel_count() {
     every cell in 0..scene.grid.cell_count() {
-      if scene.is_ordinary() { scene.reaches_rightly(pixel, cell) }
+      if scene.has_ordinary_spacing() { scene.reaches_rightly(pixel, cell) }
     }
   } by {
     pixel_reaches_where_it_lies(scene, pixel, cell)
@@ -212,7 +210,7 @@ pub proof fn pixels_reach_where_they_lie(scene: Scene) {
 }
 
 proof fn pixel_reaches_where_it_lies(scene: Scene, pixel: Size, cell: Size) {
-  require scene.is_ordinary(), pixel < scene.pixel_count(), cell < scene.grid.cell_count()
+  require scene.has_ordinary_spacing(), pixel < scene.pixel_count(), cell < scene.grid.cell_count()
 
   claim scene.reaches_rightly(pixel, cell)
 
