@@ -24,6 +24,7 @@
 - A pixel with no brightness in any layer covers nothing, so a more slanted pass can fill in for it. On a map of categories alone, every pixel counts.
 - A pixel is skipped, and counted in the report, if it has no position, no viewing angle, or no neighbor within `max_spacing` along its row or along its column. A pixel at the very same position isn't a neighbor, so positions that are stuck or filled with zeros are skipped. `max_spacing` is measured on the map, and not on the ground.
 - A pixel is also skipped if it's a stray: the same pixels of the scans before and after it are both `rows_per_scan` × `max_spacing` or more from it, but within twice that of each other, and not at the very same position. So a real scan is skipped if the two around it are wrong in the same way.
+- A grid is refused unless its cells are 1 m to a million km wide, it has at most a billion a side, and its corner is within a billion km of the pole on each axis.
 - Longitudes may run from -360 to 360, and zenith angles from 0 to 90. Anything else is missing.
 - The last scan may be cut short, but the last row may not.
 - A pass that has no readings, or misses the grid, is accepted and wins nothing. In the other hemisphere the map stretches sound pixels beyond `max_spacing`, so the report counts many of those as skipped.

@@ -59,7 +59,7 @@ fn main() -> Result<(), Box<dyn std::error::Error>> {
 }
 ```
 
-- Lengths are in meters, and angles in degrees.
+- Lengths are in meters, and angles in degrees. A cell is at least 1 m wide.
 - **Turn fill values in brightness into NaN,** or they're averaged as readings.
 - `rows_per_scan` is how many rows one sweep takes (10 for MODIS), so that overlapping scans are sized correctly.
 - `max_spacing` should be about twice the widest pixel. Neighbors that are farther apart are taken for a gap or a corrupt position, so that they can't smear across the map.
@@ -85,7 +85,7 @@ A pixel *reaches* a cell if its weight there is above zero.
 - However corrupt the positions are, a cell that a pass wins lies near the position given for one of its pixels: within 1.5 × `max_spacing` plus one cell, on each axis.
 - If a pixel has a reading and isn't skipped, the cell that it lies in isn't left empty. This needs `max_spacing` to be at most 800 cells.
 
-The last two cover cells and `max_spacing` from 1 m to a million km, on a grid of up to a billion cells a side whose corner is within a billion km of the pole.
+The last two cover every grid that's accepted, and a `max_spacing` from 1 m to a million km.
 
 **Refusals and reports**
 - A pass is refused just when its id is taken, its layers or arrays don't fit, or it has readings and all of them were skipped, unless it has positions and they all lie off the grid. The reason that's given is true, and the map is unchanged.

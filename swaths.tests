@@ -1,3 +1,4 @@
+import ./src/grid { CellSize }
 import ./src/projection { Length, Method, Pole, Projection }
 import ./src/samples { Sample, bow_tie, polar_grid }
 
@@ -162,7 +163,7 @@ test "a refused pass changes nothing, and can be sent again" {
 
 test "any numbers at all give a consistent map, or a refusal" (
   pixels: [(F32, F32, F32); 12],
-  cell_size: Length,
+  cell_size: CellSize,
   max_spacing: Length,
 ) {
   var sample = bow_tie(4, 6, 3, 0.0)

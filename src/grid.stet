@@ -5,19 +5,23 @@ import ./own_cell {
   blur_thickens, is_half_a_cell_away, lies_in, rim_is_beyond_own_cell, span_has_own_cell,
   is_few_cells, weight_is_above_zero,
 }
-import ./projection { Length, Point, Projection }
+import ./projection { Point, Projection }
 import ./reach { first_after, is_near, is_ordinary, is_short, short_span_stays_near }
 import ./window { Window }
 
-// Square cells on a polar map, numbered row after row from the top left.
+// In meters. Latitudes that are 32-bit floats can't place a pixel much more finely than 1 m.
+pub type CellSize = F64 where 1.0 <= it <= 1e9
+
+// Square cells on a polar map, numbered row after row from the top left. The upper limits are far
+// beyond any map of the Earth, and keep rounding from moving a pixel.
 pub data Grid {
   projection: Projection,
   // The outer corner of the top left cell, in meters from the pole.
-  left: F64 where it.is_finite(),
-  top: F64 where it.is_finite(),
-  cell_size: Length,
-  columns: Size where it >= 1,
-  rows: Size where it >= 1,
+  left: F64 where -1e12 <= it <= 1e12,
+  top: F64 where -1e12 <= it <= 1e12,
+  cell_size: CellSize,
+  columns: Size where 1 <= it <= 1_000_000_000,
+  rows: Size where 1 <= it <= 1_000_000_000,
 } where columns <= (1 << 48) / rows, "the grid has too many cells"
 
 pub fn Grid.cell_count(self) -> Size { @columns * @rows }
@@ -104,14 +108,6 @@ pub inline fn Ellipse.weight(self, row: Size, column: Size) -> F64 {
   if depth > 0.0 { (depth * depth) * (depth * depth) } else { 0.0 }
 }
 
-// Whether the grid is small enough for the proofs about distance, as any map of the Earth is.
-pub spec fn Grid.is_ordinary(self) -> Bool {
-  is_ordinary(@cell_size)
-    and max(@columns, @rows) <= 1_000_000_000
-    and @left.abs() <= 1e12
-    and @top.abs() <= 1e12
-}
-
 // Whether the point is within 1.5 × `spacing` and one cell of this cell's center, on both axes.
 pub spec fn Grid.is_near(self, row: Int, column: Int, point: Point, spacing: F64) -> Bool {
   is_near(point.x - @left, column, @cell_size, spacing)
@@ -127,7 +123,7 @@ pub proof fn small_footprint_stays_near(
 ) {
   spec ellipse = grid.ellipse(footprint)
 
-  require grid.is_ordinary(), is_ordinary(spacing), footprint.is_at_most(1.002 * spacing)
+  require is_ordinary(spacing), footprint.is_at_most(1.002 * spacing)
   require footprint.center.x.abs() <= 4e38, footprint.center.y.abs() <= 4e38
   require grid.window().has(row, column), ellipse.spans(row, column)
 
@@ -154,7 +150,7 @@ pub proof fn footprint_reaches_own_cell(
 ) {
   spec ellipse = grid.ellipse(footprint)
 
-  require grid.is_ordinary(), is_ordinary(spacing), spacing <= 800.0 * grid.cell_size
+  require is_ordinary(spacing), spacing <= 800.0 * grid.cell_size
   require footprint.is_at_most(1.002 * spacing)
   require footprint.center.x.abs() <= 4e38, footprint.center.y.abs() <= 4e38
   require grid.window().has(row, column), grid.holds(row, column, footprint.center)

@@ -188,8 +188,11 @@ fn a_grid_under_a_pixel_is_covered_unless_its_cells_are_refused_as_too_small() {
 fn mistakes_are_errors_that_leave_the_map_as_it_was() {
     let grid = arctic_grid(100);
     assert!(Mosaic::new(&Grid { cell_size: f64::NAN, ..grid.clone() }, 1, 1).is_err());
-    assert!(Mosaic::new(&Grid { rows: 0, ..grid.clone() }, 1, 1).is_err());
+    assert!(Mosaic::new(&Grid { cell_size: 0.99, ..grid.clone() }, 1, 1).is_err());
+    assert!(Mosaic::new(&Grid { left: 1e13, ..grid.clone() }, 1, 1).is_err());
     assert!(Mosaic::new(&Grid { rows: 1 << 40, columns: 1 << 40, ..grid.clone() }, 1, 1).is_err());
+    assert!(Mosaic::new(&Grid { rows: 0, ..grid.clone() }, 1, 1).is_err());
+    assert!(Mosaic::new(&Grid { rows: 1 << 29, columns: 1 << 29, ..grid.clone() }, 1, 1).is_err());
 
     let mut mosaic = mosaic_of(&grid, &[receive(0, 101)]);
     let before = contents(&mosaic);
