@@ -82,7 +82,7 @@ A pixel *reaches* a cell if its weight there is above zero.
 
 **Where ice is drawn**
 - A pixel is skipped just when the rules in NOTES.md say so, as they do for a stray scan.
-- However corrupt the positions are, a cell that a pass wins lies near the position given for one of its pixels: within 1.5 × `max_spacing` plus one cell, on each axis.
+- However corrupt the positions are, a cell takes its values only from pixels whose given positions lie near it: within 1.5 × `max_spacing` plus one cell, on each axis.
 - If a pixel has a reading and isn't skipped, the cell that it lies in isn't left empty. This needs `max_spacing` to be at most 800 cells.
 
 The last two cover every grid that's accepted, and a `max_spacing` from 1 m to a million km.

@@ -99,6 +99,15 @@ export fn Mosaic.add(edit self, pass: Pass) -> Report fails Problem {
     }
   }
 
+  // Nor can a smear hide inside the swath: a pixel has no say in any cell that's far from it.
+  claim if succeeds and scene.has_ordinary_spacing() {
+    every cell in 0..@composite.cell_count() {
+      every pixel in 0..scene.pixel_count() {
+        if scene.reaches(pixel, cell) { scene.is_near(pixel, cell) }
+      }
+    }
+  }
+
   // No pixel that's placed is lost: the cell that it lies in isn't left empty.
   claim if succeeds and scene.has_ordinary_spacing() and scene.has_modest_pixels() {
     every cell in 0..@composite.cell_count() {
