@@ -62,8 +62,9 @@ fn main() -> Result<(), Box<dyn std::error::Error>> {
 - Lengths are in meters, and angles in degrees. A cell is at least 1 m wide.
 - **Turn fill values in brightness into NaN,** or they're averaged as readings.
 - `rows_per_scan` is how many rows one sweep takes (10 for MODIS), so that overlapping scans are sized correctly.
-- `max_spacing` should be about twice the widest pixel. Neighbors that are farther apart are taken for a gap or a corrupt position, so that they can't smear across the map.
-- **Positions that are wrong together can look real.** One scan that lies far from the two around it is skipped. But a scan is painted where it says, and isn't reported, if it's off by less than about `rows_per_scan` × `max_spacing`, is at an end of the pass or beside a gap, or is one of several wrong ones in a row. If your receiver flags bad positions, turn them into NaN.
+- `Sweep` is for a mirror whose pixels are evenly spaced in angle, with no columns cropped off. For VIIRS, a conical scanner or a cropped pass, give zenith angles.
+- `max_spacing` should be about twice the widest pixel, as measured on the map. Neighbors that are farther apart are taken for a gap or a corrupt position, so that they can't smear across the map.
+- **Positions that are wrong together can look real.** Positions that are stuck at one place are skipped, and so is one scan that lies far from the two around it. But a scan is painted where it says, and isn't reported, if it's off by less than about `rows_per_scan` × `max_spacing`, is at an end of the pass or beside a gap, or is one of several wrong ones in a row. If your receiver flags bad positions, turn them into NaN.
 - Categories are bytes. Pass wider flags as several layers, which all come from the same pixel.
 - `borrowed::mosaic_add` takes slices in place of `Vec`s. `cargo doc` describes every field and error.
 
@@ -93,12 +94,13 @@ The last two cover every grid that's accepted, and a `max_spacing` from 1 m to a
 - The three counts in a `Report` are exact.
 - Reading a layer that exists never panics. Nor does adding a pass, unless the map already has 2³² passes, or a sweep's angle comes out outside 0 to 90°, which only a test rules out.
 
-**Where the proofs stop.** They take as given where the projection puts a latitude and longitude, and what angle a sweep has at each column. They use the code's own tests for a missing reading or angle, and its own formula for the distance between two pixels. Of the formula for a weight, they show only what "Where ice is drawn" says. They say nothing of a call that runs out of memory, or of the conversions to and from Rust. And no proof can tell whether a position is true: rule 4 in NOTES.md says which wrong ones get through.
+**Where the proofs stop.** They take as given where the projection puts a latitude and longitude, and what angle a sweep has at each column. They use the code's own tests for a missing reading or angle, and its own formula for the distance between two pixels. Of the formula for a weight, they show only what "Where ice is drawn" says. They use its test for whether a position lies on the grid too, and assume that resampling comes to an end. They say nothing of a call that runs out of memory, which can lose the map, or of the conversions to and from Rust. And no proof can tell whether a position is true: rule 4 in NOTES.md says which wrong ones get through.
 
 ## What's only tested
 - The projections, against published examples from Snyder, EPSG and NSIDC.
 - A sweep's angles, by examples and at the widest sweeps that are allowed.
 - Which readings and angles are missing, the shapes of footprints, the weights and the means, by examples and against a slow, plain resampler on damaged passes around both poles.
+- Which positions lie on the grid, at its edges, and that a sound pass is accepted anywhere on Earth.
 - That a swath has no holes between its pixels, and that the size of the tiles and the number of cores make no difference.
 - The whole library from Rust, on simulated orbits over both poles whose winners are known from their geometry. That includes a scan that's moved whole, times that are under a microsecond apart, and threads that share a map. It hasn't been run on real satellite data.
 

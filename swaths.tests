@@ -71,6 +71,16 @@ test "a slanted pass fills a hole in a straighter one" {
   expect sources[12 * 24 + 12] == 2 and sources[6 * 24 + 12] == 1
 }
 
+test "a straighter pass wins even where it lacks one of the layers" {
+  var straight = Sample { ..bow_tie(21, 20, 10, 0.0), id: 1 }
+  straight.brightness[1].fill(F32.nan())
+  var slanted = Sample { ..bow_tie(21, 20, 10, 0.0), id: 2 }
+  slanted.angles.fill(70.0)
+
+  mosaic = mosaic_of([straight, slanted])
+  expect mosaic.sources()[12 * 24 + 12] == 1 and mosaic.brightness(1)[12 * 24 + 12].is_nan()
+}
+
 test "the report counts what was skipped, covered and won" {
   var sample = bow_tie(21, 20, 10, 0.0)
   sample.longitudes[94] = -999.0

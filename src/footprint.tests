@@ -36,6 +36,11 @@ test "a gap in reception doesn't stretch the rows beside it" {
   expect swath.size_at(each(0..4), 0) == (10.0, 10.0)
 }
 
+test "a gap that's shorter than max_spacing is bridged by the rows beside it" {
+  swath = lattice([0.0, 10.0], [0.0, 10.0, 80.0, 90.0])
+  expect swath.size_at(each(1, 2), 0) == (10.0, 40.0)
+}
+
 test "a missing or corrupt position has no footprint, and doesn't change its neighbors'" {
   places: [F32; 5] = [0.0, 10.0, 20.0, 30.0, 40.0]
   var swath = lattice(places, places)
