@@ -179,18 +179,8 @@ pub fn Sums.into_patch(self, scene: Scene) -> Patch {
   for row in @cells.top..@cells.bottom {
     invariant patch.is_right(scene) and patch.has_no_repeats()
     invariant patch.hits.size == count_before(grid, reached, @cells, row, @cells.left)
-    invariant every hit in patch.hits {
-      grid.is_in(hit.cell, @cells) and grid.row_of(hit.cell) < row
-    }
-
-    invariant every cell in 0..grid.area() {
-      if grid.is_in(cell, @cells) and grid.row_of(cell) < row and scene.is_reached(cell) {
-        patch.covers(cell)
-      }
-    }
 
     for column in @cells.left..@cells.right {
-      invariant patch.is_right(scene) and patch.has_no_repeats()
       invariant patch.hits.size == count_before(grid, reached, @cells, row, column)
       invariant every hit in patch.hits {
         grid.is_in(hit.cell, @cells) and grid.is_before(hit.cell, row, column)
@@ -232,9 +222,7 @@ inline fn Sums.add_hit(self, edit patch: Patch, scene: Scene, slot: Size, cell: 
   patch.hits.push(Hit { cell, pixel, angle: scene.angle(pixel) })
   for layer, edit values in patch.brightness {
     value = @means[slot * @layers + layer].value()
-    prove is_right_brightness(value, scene, layer, cell) by {
-      unfold is_right_brightness(value, scene, layer, cell)
-    }
+    prove is_right_brightness(value, scene, layer, cell)
 
     values.push(value)
   }
