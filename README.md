@@ -64,6 +64,7 @@ fn main() -> Result<(), Box<dyn std::error::Error>> {
 - `rows_per_scan` is how many rows one sweep takes (10 for MODIS), so that overlapping scans are sized correctly.
 - `Sweep` is for a mirror whose pixels are evenly spaced in angle, with no columns cropped off. For VIIRS, a conical scanner or a cropped pass, give zenith angles.
 - `max_spacing` should be about twice the widest pixel, as measured on the map. Neighbors that are farther apart are taken for a gap or a corrupt position, so that they can't smear across the map.
+- **A short gap in reception is bridged,** unless you keep the lost rows with their positions missing. If the rows on each side of it are within `max_spacing`, and count as one scan or `rows_per_scan` is 1, they're stretched across it.
 - **Positions that are wrong together can look real.** Positions that are stuck at one place are skipped, and so is one scan that lies far from the two around it. But a scan is painted where it says, and isn't reported, if it's off by less than about `rows_per_scan` × `max_spacing`, is at an end of the pass or beside a gap, or is one of several wrong ones in a row. If your receiver flags bad positions, turn them into NaN.
 - Categories are bytes. Pass wider flags as several layers, which all come from the same pixel.
 - `borrowed::mosaic_add` takes slices in place of `Vec`s. `cargo doc` describes every field and error.

@@ -103,6 +103,19 @@ test "scans whose positions are stuck at one place are skipped like ones that ar
   expect mosaic.cells() == mosaic_of([missing]).cells()
 }
 
+test "a short gap is bridged, unless its rows are kept with their positions missing" {
+  var kept = bow_tie(11, 16, 1, 0.0), dropped = bow_tie(11, 16, 1, 0.0)
+  kept.latitudes[66..110].fill(F32.nan())
+  dropped.latitudes.remove_range(66, 110)
+  dropped.longitudes.remove_range(66, 110)
+  dropped.angles.remove_range(66, 110)
+  dropped.flags.remove_range(66, 110)
+  for edit layer in dropped.brightness { layer.remove_range(66, 110) }
+
+  expect mosaic_of([dropped]).sources()[12 * 24 + 12] is not none
+  expect mosaic_of([kept]).sources()[12 * 24 + 12] is none
+}
+
 test "a pass that's empty or misses the grid is accepted" {
   var mosaic = Mosaic.new(Grid { ..small_grid, left: 100_000.0 }, 2, 1)
   report = bow_tie(5, each(0, 4), 2, 0.0).lend(pass => mosaic.add(pass))
