@@ -6,6 +6,7 @@ import ./src/grid { Grid }
 import ./src/pass { Array, Pass, beyond_horizon, in_degrees }
 import ./src/resample { resample }
 import ./src/scene { Scene, pixels_reach_where_they_lie }
+import ./src/screen { CloudScreen, Screen, screen_fits }
 
 // Why a pass was refused.
 pub type Problem =
@@ -46,27 +47,50 @@ pub data Report {
 
 // A map that's built from passes. Each of its layers has a value for each cell of the grid, row
 // after row from the top left.
-pub type Mosaic { grid: Grid, composite: Composite }
+pub type Mosaic { grid: Grid, screen: Screen?, composite: Composite }
   claim @composite.cell_count() == @grid.columns * @grid.rows
+  claim screen_fits(@screen, @composite.category_layers())
 
 // Makes an empty map. Each pass that's added must have this many layers of each kind.
 export fn Mosaic.new(grid: Grid, brightness_layers: Size, category_layers: Size) -> Mosaic {
   claim result.sources().size == grid.columns * grid.rows
   claim every source in result.sources() { source is none }
   claim every id: Int { not result.composite.has_pass(id) }
-  claim identical(result.grid, grid)
+  claim identical(result.grid, grid) and result.screen is none
   claim result.composite.brightness_layers() == brightness_layers
     and result.composite.category_layers() == category_layers
 
-  Mosaic { grid, composite: Composite.new(grid.cell_count(), brightness_layers, category_layers) }
+  composite = Composite.new(grid.cell_count(), brightness_layers, category_layers)
+  Mosaic { grid, screen: none, composite }
+}
+
+// Makes an empty map on which a clear look at a cell beats a cloudy one.
+export fn Mosaic.screened(
+  grid: Grid,
+  brightness_layers: Size,
+  category_layers: Size,
+  screen: CloudScreen,
+) -> Mosaic {
+  require screen.layer < category_layers, "there's no such layer of categories to screen"
+
+  claim result.sources().size == grid.columns * grid.rows
+  claim every source in result.sources() { source is none }
+  claim every id: Int { not result.composite.has_pass(id) }
+  claim identical(result.grid, grid) and identical(result.screen, some(Screen.new(screen)))
+  claim result.composite.brightness_layers() == brightness_layers
+    and result.composite.category_layers() == category_layers
+
+  composite = Composite.new(grid.cell_count(), brightness_layers, category_layers)
+  Mosaic { grid, screen: Screen.new(screen), composite }
 }
 
 // Spreads the pass over the grid, and gives it each cell that it sees more nearly straight down
-// than the pass that's there. A tie goes to the newer pass, and then to the higher id. If the pass
-// is refused, the map is left as it was.
+// than the pass that's there. A tie goes to the newer pass, and then to the higher id. But on a
+// screened map, a clear look beats a cloudy one first. If the pass is refused, the map is left as
+// it was.
 export fn Mosaic.add(edit self, pass: Pass) -> Report fails Problem {
-  spec scene = Scene.new(pass, old @grid)
-  spec spread = resample(pass, old @grid)
+  spec scene = Scene.new(pass, old @grid, old @screen)
+  spec spread = resample(pass, old @grid, old @screen)
 
   // The best look wins each cell, and brings all of its layers with it.
   claim if succeeds { @composite.draws_on(old @composite, pass, spread.patches) }
@@ -129,7 +153,7 @@ export fn Mosaic.add(edit self, pass: Pass) -> Report fails Problem {
     @composite.has_pass(id) == ((old @composite).has_pass(id) or (succeeds and id == pass.id))
   }
 
-  claim identical(@grid, old @grid)
+  claim identical(@grid, old @grid) and identical(@screen, old @screen)
 
   // No category is made up. A cell keeps its pass and its value, or gets a value from this pass.
   claim if succeeds {
@@ -164,9 +188,9 @@ export fn Mosaic.add(edit self, pass: Pass) -> Report fails Problem {
 
   // Skipping every pixel is most likely a mistake in units, which would otherwise just leave the
   // map blank. But far from its pole, the map itself stretches sound pixels beyond max_spacing.
-  coverage = resample(pass, @grid)
+  coverage = resample(pass, @grid, @screen)
   is_all_skipped = coverage.placed_pixels == 0 and coverage.skipped_pixels > 0
-  if is_all_skipped and not Scene.new(pass, @grid).misses_grid() { fail :nothing_placed }
+  if is_all_skipped and not Scene.new(pass, @grid, @screen).misses_grid() { fail :nothing_placed }
 
   won_cells = @composite.overlay(pass, coverage.patches)
   proof {

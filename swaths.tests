@@ -1,5 +1,6 @@
 import ./src/grid { CellSize }
-import ./src/projection { Length, Method, Pole, Projection }
+import ./src/pass { Scanner }
+import ./src/projection { Length, Method, Pole, Projection, wgs84 }
 import ./src/samples { Sample, bow_tie, polar_grid }
 
 const small_grid = polar_grid(24, 1500.0)
@@ -205,4 +206,130 @@ test "any numbers at all give a consistent map, or a refusal" (
     expect brightness[cell].is_finite() == (source is not none)
     expect if categories[cell] is some(flag) { sample.flags.has(flag) } else { source is none }
   }
+}
+
+// The README's grid, and three passes that cover the same 8 cells of it.
+const arctic_grid = Grid {
+  projection: Projection {
+    method: :stereographic(70.0),
+    pole: :north,
+    central_longitude: -45.0,
+    ellipsoid: wgs84,
+  },
+  left: -3_850_000.0,
+  top: 5_850_000.0,
+  cell_size: 25_000.0,
+  columns: 304,
+  rows: 448,
+}
+
+fn cell_at(row: Size, column: Size) -> Size { row * 304 + column }
+
+const eight_cells: List<Size> = [
+  cell_at(257, 188),
+  cell_at(257, 189),
+  cell_at(257, 190),
+  cell_at(258, 188),
+  cell_at(258, 189),
+  cell_at(258, 190),
+  cell_at(259, 189),
+  cell_at(259, 190),
+]
+
+fn four_pixels(id: Int, seconds: Int, angle: F32, kelvin: [F32], flags: [u8]) -> Sample {
+  Sample {
+    id,
+    time: Moment.from_seconds(seconds),
+    scanner: Scanner { columns: 2, rows_per_scan: 1, max_spacing: 50_000.0 },
+    latitudes: [80.0, 80.0, 80.2, 80.2],
+    longitudes: [10.0, 11.0, 10.0, 11.0],
+    angles: List.filled(4, angle),
+    brightness: [copy kelvin],
+    flags,
+  }
+}
+
+const cloud = four_pixels(1, 200, 5.0, [228.0; 4], [4; 4])
+const clear = four_pixels(2, 100, 60.0, [255.0; 4], [1; 4])
+const mixed = four_pixels(3, 300, 10.0, [250.0, 252.0, 228.0, 230.0], [0, 1, 4, 3])
+
+fn arctic_map(samples: [Sample], values: [u8] = [3, 4]) -> Mosaic {
+  var mosaic = Mosaic.screened(arctic_grid, 1, 1, CloudScreen { layer: 0, values })
+  for sample in samples { _ = mosaic.add_sample(sample) }
+  mosaic
+}
+
+fn Mosaic.add_sample(edit self, sample: Sample) -> Report { sample.lend(pass => @add(pass)) }
+
+data Seen { id: Int, angle: F32, kelvin: F32, flag: u8 }
+
+// What each of the eight cells holds. All the others have to be empty.
+fn Mosaic.eight(self) -> List<Seen> {
+  (sources, angles, kelvin, flags) = (@sources(), @view_angles(), @brightness(0), @categories(0))
+  expect sources.count(source => source is not none) == 8
+  eight_cells.map(cell => Seen {
+    id: sources[cell] else panic("the cell is empty"),
+    angle: angles[cell],
+    kelvin: kelvin[cell],
+    flag: flags[cell] else panic("the cell has no flag"),
+  })
+}
+
+const all_cloud = List.filled(8, Seen { id: 1, angle: 5.0, kelvin: 228.0, flag: 4 })
+const all_clear = List.filled(8, Seen { id: 2, angle: 60.0, kelvin: 255.0, flag: 1 })
+
+fn report_of_eight(won: Int) -> Report {
+  Report { skipped_pixels: 0, covered_cells: 8, won_cells: won }
+}
+
+test "a clear look beats a cloudy one that's straighter and newer, in either order" {
+  var cloud_first = arctic_map([cloud]), clear_first = arctic_map([])
+  expect cloud_first.add_sample(clear) == report_of_eight(won: 8)
+  expect clear_first.add_sample(clear) == report_of_eight(won: 8)
+  expect clear_first.add_sample(cloud) == report_of_eight(won: 0)
+  expect cloud_first.eight() == all_clear and clear_first.eight() == all_clear
+}
+
+test "with no screen, or one that lists nothing, the straighter cloud wins" {
+  var mosaic = if each(true, false) { Mosaic.new(arctic_grid, 1, 1) } else { arctic_map([], []) }
+  expect mosaic.add_sample(cloud) == report_of_eight(won: 8)
+  expect mosaic.add_sample(clear) == report_of_eight(won: 0)
+  expect mosaic.eight() == all_cloud
+}
+
+test "between two clear looks or two cloudy ones, the straighter wins, in any order" {
+  var mosaic = arctic_map([cloud])
+  expect mosaic.add_sample(mixed) == report_of_eight(won: 5)
+  expect mosaic.eight().map(seen => seen.id) == [1, 1, 3, 1, 3, 3, 3, 3]
+  expect mosaic.add_sample(clear) == report_of_eight(won: 3)
+  expect mosaic.eight().map(seen => seen.id) == [2, 2, 3, 2, 3, 3, 3, 3]
+
+  var samples = [cloud, clear, mixed]
+  samples.swap(0, each(0..3))
+  samples.swap(1, each(1..3))
+  expect arctic_map(samples).eight() == mosaic.eight()
+}
+
+test "a clear pass with no readings leaves the cloud where it is" {
+  var mosaic = arctic_map([cloud])
+  expect mosaic.add_sample(Sample { ..clear, brightness: [List.filled(4, F32.nan())] })
+    == Report { ..report_of_eight(won: 0), covered_cells: 0 }
+  expect mosaic.eight() == all_cloud
+}
+
+test "a clear pass that's refused leaves the cloud where it is" {
+  var mosaic = arctic_map([cloud])
+  expect mosaic.add_sample(Sample { ..clear, id: 1 }) fails :duplicate_id(1)
+  expect mosaic.eight() == all_cloud
+}
+
+test "the screen reads only its own layer, even on a map of categories alone" {
+  layer = each(0, 1)
+  var mosaic = Mosaic.screened(arctic_grid, 0, 2, CloudScreen { layer, values: [4] })
+  for (sample, other) in [(cloud, clear), (clear, cloud)] {
+    categories = [sample.flags[..], other.flags[..]]
+    _ = sample.lend(pass => mosaic.add(Pass { ..pass, brightness: [], categories }))
+  }
+
+  expect mosaic.sources()[cell_at(258, 189)] == if layer == 0 { clear.id } else { cloud.id }
 }

@@ -5,11 +5,12 @@ import ./pass { Angle, Pass }
 import ./scene { Scene }
 
 // One pass's look at one cell.
-pub data Look { id: Int, time: Moment, angle: Angle }
+pub data Look { id: Int, time: Moment, angle: Angle, is_cloudy: Bool }
 
-// The rule for overlaps: straighter first, and then newer. The id settles a full tie, so that the
-// order in which passes arrive never matters.
+// The rule for overlaps: clear first, then straighter, and then newer. The id settles a full tie,
+// so that the order in which passes arrive never matters.
 pub spec fn Look.is_as_good_as(self, other: Look) -> Bool {
+  if @is_cloudy != other.is_cloudy { return other.is_cloudy }
   @angle < other.angle
     or (@angle == other.angle and @time > other.time)
     or (@angle == other.angle and @time == other.time and @id >= other.id)
@@ -18,6 +19,7 @@ pub spec fn Look.is_as_good_as(self, other: Look) -> Bool {
 fn Look.beats(self, other: Look) -> Bool {
   claim result == not other.is_as_good_as(self)
 
+  if @is_cloudy != other.is_cloudy { return not @is_cloudy }
   if @angle != other.angle { return @angle < other.angle }
   if @time != other.time { return @time > other.time }
   @id > other.id
@@ -26,7 +28,7 @@ fn Look.beats(self, other: Look) -> Bool {
 data Stamp { id: Int, time: Moment }
 
 // A Look in a third of the memory. `pass` is a position in the list of stamps.
-data Holder { pass: u32, angle: Angle }
+data Holder { pass: u32, angle: Angle, is_cloudy: Bool }
 
 // Each layer has a value for each cell, which means nothing until the cell has a holder.
 pub type Composite {
@@ -81,7 +83,7 @@ pub fn Composite.look(self, cell: Size) -> Look? {
 
   holder = try @holders[cell]
   stamp = @stamps[Int(holder.pass)]
-  Look { id: stamp.id, time: stamp.time, angle: holder.angle }
+  Look { id: stamp.id, time: stamp.time, angle: holder.angle, is_cloudy: holder.is_cloudy }
 }
 
 // NaN if the cell is empty, or its pass had no reading in this layer.
@@ -151,13 +153,14 @@ pub spec fn Composite.shows_hit(self, cell: Int, pass: Pass, patch: Patch, at: I
     })
 }
 
-// Whether the cell has the angle and the categories of a pixel that weighs most there.
+// Whether the cell has the angle, cloud and categories of a pixel that weighs most there.
 pub spec fn Composite.shows_pixel(self, cell: Int, scene: Scene, pixel: Int) -> Bool {
   0 <= cell < @cell_count()
     and scene.is_heaviest(pixel, cell)
     and @look(cell) is some(look)
     and look.time == scene.pass.time
     and scene.pass.angle(pixel) == look.angle
+    and scene.is_cloudy(pixel) == look.is_cloudy
     and every layer in 0..@category_layers() {
       scene.pass.categories.get(layer)?.get(pixel) is some(value)
         and @category_at(layer, cell) == value
@@ -183,7 +186,7 @@ pub spec fn Composite.fits(self, pass: Pass, patch: Patch) -> Bool {
 }
 
 pub spec fn look_of(pass: Pass, hit: Hit) -> Look {
-  Look { id: pass.id, time: pass.time, angle: hit.angle }
+  Look { id: pass.id, time: pass.time, angle: hit.angle, is_cloudy: hit.is_cloudy }
 }
 
 // Whether each cell was either left alone or replaced whole by a hit, and its look is no worse.
@@ -262,11 +265,11 @@ fn Composite.offer_hit(edit self, pass: Pass, patch: Patch, at: Size) -> Bool {
   }
 
   hit = patch.hits[at]
-  offered = Look { id: pass.id, time: pass.time, angle: hit.angle }
+  offered = Look { id: pass.id, time: pass.time, angle: hit.angle, is_cloudy: hit.is_cloudy }
   if @look(hit.cell) is some(held) and not offered.beats(held) { return false }
 
   newest = u32.of(@stamps.size - 1) else too_many_passes()
-  @holders[hit.cell] = Holder { pass: newest, angle: hit.angle }
+  @holders[hit.cell] = Holder { pass: newest, angle: hit.angle, is_cloudy: hit.is_cloudy }
   for layer, edit values in @brightness { values[hit.cell] = patch.brightness[layer][at] }
   for layer, edit values in @categories { values[hit.cell] = pass.categories[layer][hit.pixel] }
   proof count_differs_at(

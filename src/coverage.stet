@@ -5,8 +5,8 @@ import ./pass { Angle }
 import ./scene { Scene }
 import ./window { Window }
 
-// A cell that the pass covers, the pixel that weighs most there, and that pixel's angle.
-pub data Hit { cell: Size, pixel: Size, angle: Angle }
+// A cell that the pass covers, the pixel that weighs most there, and how that pixel saw it.
+pub data Hit { cell: Size, pixel: Size, angle: Angle, is_cloudy: Bool = false }
 
 // Some of the covered cells. Each layer of brightness has a value for each hit.
 pub data Patch { hits: List<Hit>, brightness: List<List<F32>> }
@@ -18,6 +18,7 @@ pub spec fn Hit.is_right(self, scene: Scene) -> Bool {
   @cell < scene.grid.cell_count()
     and scene.is_heaviest(@pixel, @cell)
     and scene.pass.angle(@pixel) == @angle
+    and scene.is_cloudy(@pixel) == @is_cloudy
 }
 
 // Whether the value lies between two readings that reach the cell, or is NaN because none does.

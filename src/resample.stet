@@ -8,20 +8,21 @@ import ./coverage { Coverage, Patch, are_right }
 import ./grid { Grid }
 import ./pass { Pass, beyond_horizon }
 import ./scene { Scene }
+import ./screen { Screen, screen_fits }
 import ./sums { Sums, max_tile_side }
 import ./tiling { Tiling }
 import ./window { Window }
 
-pub fn resample(pass: Pass, grid: Grid) -> Coverage {
-  proved require pass.is_whole()
+pub fn resample(pass: Pass, grid: Grid, screen: Screen? = none) -> Coverage {
+  proved require pass.is_whole(), screen_fits(screen, pass.categories.size)
 
   claim never panics except [beyond_horizon]
-  claim are_right(result.patches, Scene.new(pass, grid))
-  claim result.counts_pixels_of(Scene.new(pass, grid))
+  claim are_right(result.patches, Scene.new(pass, grid, screen))
+  claim result.counts_pixels_of(Scene.new(pass, grid, screen))
 
   // A small grid still needs a tile for each core.
   tile_side = (max(grid.columns, grid.rows) / 16).clamp(8, max_tile_side)
-  resample_in_tiles(Scene.new(pass, grid), tile_side)
+  resample_in_tiles(Scene.new(pass, grid, screen), tile_side)
 }
 
 fn resample_in_tiles(scene: Scene, tile_side: Size) -> Coverage {

@@ -5,24 +5,29 @@ import ./footprint { Swath, place_of }
 import ./grid { Ellipse, Grid, footprint_reaches_own_cell, small_footprint_stays_near }
 import ./pass { Angle, Pass, beyond_horizon }
 import ./reach { is_ordinary }
+import ./screen { Screen, screen_fits }
 import ./window { Window }
 
 pub type Scene {
   pub readonly pass: Pass,
   pub readonly grid: Grid,
+  pub readonly screen: Screen?,
   swath: Swath,
   sweep_angles: List<Angle>,
 }
   claim @pass.is_whole() and @swath.has_shape_of(@pass)
   claim @swath.places(@pass, @grid.projection) and @pass.has_sweep_angles(@sweep_angles)
+  claim screen_fits(@screen, @pass.categories.size)
 
-pub fn Scene.new(pass: Pass, grid: Grid) -> Scene {
-  proved require pass.is_whole()
+pub fn Scene.new(pass: Pass, grid: Grid, screen: Screen? = none) -> Scene {
+  proved require pass.is_whole(), screen_fits(screen, pass.categories.size)
 
   claim never panics except [beyond_horizon]
   claim identical(result.pass, pass) and identical(result.grid, grid)
+  claim identical(result.screen, screen)
 
-  Scene { pass, grid, swath: Swath.new(pass, grid.projection), sweep_angles: pass.sweep_angles() }
+  swath = Swath.new(pass, grid.projection)
+  Scene { pass, grid, screen, swath, sweep_angles: pass.sweep_angles() }
 }
 
 pub fn Scene.pixel_count(self) -> Size { @pass.latitudes.size }
@@ -156,6 +161,15 @@ pub fn Scene.angle(self, pixel: Size) -> Angle {
 
   if @pass.view is :sweep(_) { return @sweep_angles[pixel % @pass.scanner.columns] }
   @pass.angle(pixel) else panic("a placed pixel has an angle")
+}
+
+// Without a screen, no pixel is cloudy.
+pub inline fn Scene.is_cloudy(self, pixel: Size) -> Bool {
+  proved require pixel < @pixel_count()
+
+  claim never panics
+
+  @screen is some(screen) and screen.lists(@pass.categories[screen.layer][pixel])
 }
 
 // Whether `max_spacing` is in the range that the proofs about distance cover.

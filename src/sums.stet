@@ -219,7 +219,7 @@ inline fn Sums.add_hit(self, edit patch: Patch, scene: Scene, slot: Size, cell: 
   claim patch.hits.last() is some(hit) and hit.cell == cell and patch.hits == old patch.hits + [hit]
 
   pixel = @heaviest[slot].pixel
-  patch.hits.push(Hit { cell, pixel, angle: scene.angle(pixel) })
+  patch.hits.push(Hit { cell, pixel, angle: scene.angle(pixel), is_cloudy: scene.is_cloudy(pixel) })
   for layer, edit values in patch.brightness {
     value = @means[slot * @layers + layer].value()
     prove is_right_brightness(value, scene, layer, cell)

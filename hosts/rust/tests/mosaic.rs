@@ -2,7 +2,9 @@ use ice_map::arctic_grid;
 use ice_map::satellite::{degrees_off_track, receive, CLOUD, ICE, WATER};
 use std::time::{Duration, UNIX_EPOCH};
 use stet_swaths::borrowed::{mosaic_add, PassRef, ViewRef};
-use stet_swaths::{stet, Array, Grid, Mosaic, Pass, Pole, Problem, Projection, Sweep, View};
+use stet_swaths::{
+    stet, Array, CloudScreen, Grid, Mosaic, Pass, Pole, Problem, Projection, Sweep, View,
+};
 
 fn mosaic_of(grid: &Grid, passes: &[Pass]) -> Mosaic {
     let mut mosaic = Mosaic::new(grid, 1, 1).unwrap();
@@ -207,4 +209,17 @@ fn mistakes_are_errors_that_leave_the_map_as_it_was() {
     assert!(error.to_string().contains("the sweep must stay within the horizon"));
     assert!(mosaic.brightness(1).is_err() && mosaic.categories(1).is_err());
     assert!(contents(&mosaic) == before);
+}
+
+#[test]
+fn a_screen_on_a_layer_that_the_map_lacks_is_refused() {
+    let screened = |category_layers, layer| {
+        let screen = CloudScreen { layer, values: vec![3, 4] };
+        Mosaic::screened(&arctic_grid(10), 1, category_layers, &screen)
+    };
+    assert!(screened(1, 0).is_ok() && screened(2, 1).is_ok());
+    for (category_layers, layer) in [(1, 1), (0, 0)] {
+        let Err(error) = screened(category_layers, layer) else { panic!("it wasn't refused") };
+        assert!(error.to_string().contains("there's no such layer of categories to screen"));
+    }
 }
