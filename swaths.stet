@@ -43,6 +43,8 @@ pub data Report {
   covered_cells: Int,
   // The covered cells where this pass is the best so far.
   won_cells: Int,
+  // The won cells that were cloudy, and are now clear. Those that were empty don't count.
+  cleared_cells: Int,
 }
 
 // A map that's built from passes. Each of its layers has a value for each cell of the grid, row
@@ -172,6 +174,7 @@ export fn Mosaic.add(edit self, pass: Pass) -> Report fails Problem {
     result.skipped_pixels == scene.skipped_pixels().count(is_skipped => is_skipped)
       and result.covered_cells == scene.reached_cells().count(is_reached => is_reached)
       and result.won_cells == @composite.cells_of(pass.id)
+      and result.cleared_cells == @composite.cells_cleared(old @composite)
   }
 
   // A pass that misses the grid is never refused for what the map does to its pixels.
@@ -192,7 +195,7 @@ export fn Mosaic.add(edit self, pass: Pass) -> Report fails Problem {
   is_all_skipped = coverage.placed_pixels == 0 and coverage.skipped_pixels > 0
   if is_all_skipped and not Scene.new(pass, @grid, @screen).misses_grid() { fail :nothing_placed }
 
-  won_cells = @composite.overlay(pass, coverage.patches)
+  gains = @composite.overlay(pass, coverage.patches)
   proof {
     won_cells_show_the_scene(@composite, old @composite, scene, coverage.patches)
     pixels_reach_where_they_lie(scene)
@@ -201,7 +204,8 @@ export fn Mosaic.add(edit self, pass: Pass) -> Report fails Problem {
   Report {
     skipped_pixels: coverage.skipped_pixels,
     covered_cells: add_up(coverage.patches.map(patch => patch.hits.size)),
-    won_cells,
+    won_cells: gains.won,
+    cleared_cells: gains.cleared,
   }
 }
 

@@ -88,7 +88,8 @@ test "the report counts what was skipped, covered and won" {
   var mosaic = mosaic_of([])
   first = sample.lend(pass => mosaic.add(pass))
   filled = mosaic.sources().count(source => source is not none)
-  expect first == Report { skipped_pixels: 1, covered_cells: filled, won_cells: filled }
+  expect first
+    == Report { skipped_pixels: 1, covered_cells: filled, won_cells: filled, cleared_cells: 0 }
   expect sample.lend(pass => mosaic.add(Pass { ..pass, id: -1 }))
     == Report { ..first, won_cells: 0 }
 }
@@ -120,7 +121,7 @@ test "a short gap is bridged, unless its rows are kept with their positions miss
 test "a pass that's empty or misses the grid is accepted" {
   var mosaic = Mosaic.new(Grid { ..small_grid, left: 100_000.0 }, 2, 1)
   report = bow_tie(5, each(0, 4), 2, 0.0).lend(pass => mosaic.add(pass))
-  expect report == Report { skipped_pixels: 0, covered_cells: 0, won_cells: 0 }
+  expect report == Report { skipped_pixels: 0, covered_cells: 0, won_cells: 0, cleared_cells: 0 }
   expect mosaic.cells() == mosaic_of([]).cells()
 }
 
@@ -278,30 +279,30 @@ fn Mosaic.eight(self) -> List<Seen> {
 const all_cloud = List.filled(8, Seen { id: 1, angle: 5.0, kelvin: 228.0, flag: 4 })
 const all_clear = List.filled(8, Seen { id: 2, angle: 60.0, kelvin: 255.0, flag: 1 })
 
-fn report_of_eight(won: Int) -> Report {
-  Report { skipped_pixels: 0, covered_cells: 8, won_cells: won }
+fn report_of_eight(won: Int, cleared: Int) -> Report {
+  Report { skipped_pixels: 0, covered_cells: 8, won_cells: won, cleared_cells: cleared }
 }
 
 test "a clear look beats a cloudy one that's straighter and newer, in either order" {
   var cloud_first = arctic_map([cloud]), clear_first = arctic_map([])
-  expect cloud_first.add_sample(clear) == report_of_eight(won: 8)
-  expect clear_first.add_sample(clear) == report_of_eight(won: 8)
-  expect clear_first.add_sample(cloud) == report_of_eight(won: 0)
+  expect cloud_first.add_sample(clear) == report_of_eight(won: 8, cleared: 8)
+  expect clear_first.add_sample(clear) == report_of_eight(won: 8, cleared: 0)
+  expect clear_first.add_sample(cloud) == report_of_eight(won: 0, cleared: 0)
   expect cloud_first.eight() == all_clear and clear_first.eight() == all_clear
 }
 
 test "with no screen, or one that lists nothing, the straighter cloud wins" {
   var mosaic = if each(true, false) { Mosaic.new(arctic_grid, 1, 1) } else { arctic_map([], []) }
-  expect mosaic.add_sample(cloud) == report_of_eight(won: 8)
-  expect mosaic.add_sample(clear) == report_of_eight(won: 0)
+  expect mosaic.add_sample(cloud) == report_of_eight(won: 8, cleared: 0)
+  expect mosaic.add_sample(clear) == report_of_eight(won: 0, cleared: 0)
   expect mosaic.eight() == all_cloud
 }
 
 test "between two clear looks or two cloudy ones, the straighter wins, in any order" {
   var mosaic = arctic_map([cloud])
-  expect mosaic.add_sample(mixed) == report_of_eight(won: 5)
+  expect mosaic.add_sample(mixed) == report_of_eight(won: 5, cleared: 5)
   expect mosaic.eight().map(seen => seen.id) == [1, 1, 3, 1, 3, 3, 3, 3]
-  expect mosaic.add_sample(clear) == report_of_eight(won: 3)
+  expect mosaic.add_sample(clear) == report_of_eight(won: 3, cleared: 3)
   expect mosaic.eight().map(seen => seen.id) == [2, 2, 3, 2, 3, 3, 3, 3]
 
   var samples = [cloud, clear, mixed]
@@ -310,10 +311,16 @@ test "between two clear looks or two cloudy ones, the straighter wins, in any or
   expect arctic_map(samples).eight() == mosaic.eight()
 }
 
+test "a cell that's won by a look of the same kind isn't cleared" {
+  sample = each(cloud, clear)
+  var mosaic = arctic_map([sample])
+  expect mosaic.add_sample(Sample { ..sample, id: 9 }) == report_of_eight(won: 8, cleared: 0)
+}
+
 test "a clear pass with no readings leaves the cloud where it is" {
   var mosaic = arctic_map([cloud])
   expect mosaic.add_sample(Sample { ..clear, brightness: [List.filled(4, F32.nan())] })
-    == Report { ..report_of_eight(won: 0), covered_cells: 0 }
+    == Report { ..report_of_eight(won: 0, cleared: 0), covered_cells: 0 }
   expect mosaic.eight() == all_cloud
 }
 

@@ -112,6 +112,19 @@ pub spec fn Composite.cells_of(self, id: Int) -> Int {
   range_list(0, @cell_count()).count(cell => @names(cell, id))
 }
 
+pub spec fn Composite.is_cloudy(self, cell: Int) -> Bool {
+  0 <= cell < @cell_count() and @look(cell) is some(look) and look.is_cloudy
+}
+
+pub spec fn Composite.is_clear(self, cell: Int) -> Bool {
+  0 <= cell < @cell_count() and @look(cell) is some(look) and not look.is_cloudy
+}
+
+// How many cells were cloudy before, and are now clear.
+pub spec fn Composite.cells_cleared(self, before: Composite) -> Int {
+  range_list(0, @cell_count()).count(cell => before.is_cloudy(cell) and @is_clear(cell))
+}
+
 // Whether the cell is held by a look that's at least as good as this one.
 pub spec fn Composite.matches_or_beats(self, cell: Int, look: Look) -> Bool {
   0 <= cell < @cell_count() and @look(cell) is some(held) and held.is_as_good_as(look)
@@ -209,8 +222,11 @@ pub spec fn Composite.misses_nothing(self, pass: Pass, patches: [Patch]) -> Bool
   }
 }
 
-// Gives the pass each cell of its patches where it has the best look so far. Returns how many.
-pub fn Composite.overlay(edit self, pass: Pass, patches: [Patch]) -> Int {
+// How many cells a pass won, and how many of those it turned from cloudy to clear.
+pub data Gains { won: Int, cleared: Int }
+
+// Gives the pass each cell of its patches where it has the best look so far.
+pub fn Composite.overlay(edit self, pass: Pass, patches: [Patch]) -> Gains {
   require not @has_pass(pass.id)
   proved require have_no_repeats(patches), every patch in patches { @fits(pass, patch) }
 
@@ -218,13 +234,13 @@ pub fn Composite.overlay(edit self, pass: Pass, patches: [Patch]) -> Int {
   claim @draws_on(old self, pass, patches)
   claim @misses_nothing(pass, patches)
   claim every id: Int { @has_pass(id) == (id == pass.id or (old self).has_pass(id)) }
-  claim result == @cells_of(pass.id)
+  claim result.won == @cells_of(pass.id) and result.cleared == @cells_cleared(old self)
 
   @stamps.push(Stamp { id: pass.id, time: pass.time })
 
-  var won = 0
+  var won = 0, cleared = 0
   for which, patch in patches {
-    invariant won == @cells_of(pass.id)
+    invariant won == @cells_of(pass.id) and cleared == @cells_cleared(old self)
     invariant every cell in 0..@cell_count() {
       if @names(cell, pass.id) {
         any earlier in 0..which { patches[earlier].covers(cell) }
@@ -234,7 +250,7 @@ pub fn Composite.overlay(edit self, pass: Pass, patches: [Patch]) -> Int {
     for at in 0..patch.hits.size {
       invariant @draws_on(old self, pass, patches)
       invariant @misses_nothing(pass, patches[..which])
-      invariant won == @cells_of(pass.id)
+      invariant won == @cells_of(pass.id) and cleared == @cells_cleared(old self)
       invariant every cell in 0..@cell_count() {
         if @names(cell, pass.id) {
           (any earlier in 0..which { patches[earlier].covers(cell) })
@@ -242,11 +258,16 @@ pub fn Composite.overlay(edit self, pass: Pass, patches: [Patch]) -> Int {
         }
       }
 
-      if @offer_hit(pass, patch, at) { won += 1 }
+      hit = patch.hits[at]
+      was_cloudy = @holders[hit.cell]?.is_cloudy == true
+      if not @offer_hit(pass, patch, at) { continue }
+
+      won += 1
+      if was_cloudy and not hit.is_cloudy { cleared += 1 }
     }
   }
 
-  won
+  Gains { won, cleared }
 }
 
 // Returns whether the hit won its cell. The pass is the one that was stamped last.

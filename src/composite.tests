@@ -10,7 +10,7 @@ fn Composite.offer(edit self, id: u8, seconds: Int, angle: Angle) -> Int {
   }
 
   patch = Patch { hits: [Hit { cell: 1, pixel: 1, angle }], brightness: [[F32(id)]] }
-  sample.lend(pass => @overlay(pass, [patch]))
+  sample.lend(pass => @overlay(pass, [patch]).won)
 }
 
 fn Composite.is_won_by(self, id: u8) -> Bool {
