@@ -6,10 +6,11 @@ import parallel
 import ./counting { add_up, count_before, count_ends, count_in, count_steps, squares_add_up }
 import ./coverage { Coverage, Patch, are_right }
 import ./grid { Grid }
+import ./means { max_tile_side }
 import ./pass { Pass, beyond_horizon }
 import ./scene { Scene }
 import ./screen { Screen, screen_fits }
-import ./sums { Sums, max_tile_side }
+import ./sums { Sums }
 import ./tiling { Tiling }
 import ./window { Window }
 

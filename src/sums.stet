@@ -1,40 +1,26 @@
 // Adds up the pixels that reach the cells of one tile.
 
 import ./counting { count_before, count_ends, count_steps }
-import ./coverage { Hit, Patch, is_right_brightness }
+import ./coverage { Hit, Patch }
 import ./grid { Ellipse }
-import ./mean { Mean }
+import ./means { Means, max_tile_side }
 import ./scene { Scene }
 import ./window { Window }
 
-// A tile's sums should fit in a core's cache.
-pub const max_tile_side = 128
-
 data Heaviest { weight: F64 = 0.0, pixel: Size = 0 }
 
-// What a tile's cells have received so far. A slot is a cell's index in the tile. `means` has all
-// of a cell's layers side by side.
-pub type Sums {
-  pub readonly cells: Window,
-  layers: Size,
-  heaviest: List<Heaviest>,
-  means: List<Mean>,
-}
+// What a tile's cells have received so far. A slot is a cell's index in the tile.
+pub type Sums { pub readonly cells: Window, heaviest: List<Heaviest>, means: Means }
   claim not @cells.is_empty()
-  claim @heaviest.size == @cells.area() and @means.size == @heaviest.size * @layers
-
-spec fn Sums.mean(self, slot: Int, layer: Int) -> Mean {
-  @means.get(slot * @layers + layer) else Mean.new()
-}
+  claim @heaviest.size == @cells.area() and @means.cells == @cells
 
 // Whether all that the slots hold came from pixels that reach them.
 pub spec fn Sums.is_from(self, scene: Scene) -> Bool {
   @cells.is_inside(scene.grid.window())
-    and @layers == scene.pass.brightness.size
+    and @means.is_from(scene)
     and every slot, heaviest in @heaviest {
       cell = scene.cell_of(@cells, slot)
-      (heaviest.weight == 0.0 or heaviest.weight == scene.weight(heaviest.pixel, cell))
-        and every layer in 0..@layers { @mean(slot, layer).is_from(scene, layer, cell) }
+      heaviest.weight == 0.0 or heaviest.weight == scene.weight(heaviest.pixel, cell)
     }
 }
 
@@ -43,9 +29,7 @@ spec fn Sums.counts(self, scene: Scene, pixel: Int, slot: Int) -> Bool {
   cell = scene.cell_of(@cells, slot)
   0 <= slot < @heaviest.size
     and @heaviest[slot].weight >= scene.weight(pixel, cell)
-    and every layer in 0..@layers {
-      if scene.reading(layer, pixel, cell) is not none { not @mean(slot, layer).is_empty() }
-    }
+    and @means.counts(scene, pixel, slot)
 }
 
 pub spec fn Sums.has_added(self, scene: Scene, pixel: Int) -> Bool {
@@ -63,13 +47,7 @@ pub fn Sums.new(scene: Scene, cells: Window) -> Sums {
   }
 
   count = (cells.right - cells.left) * (cells.bottom - cells.top)
-  layers = scene.pass.brightness.size
-  Sums {
-    cells,
-    layers,
-    heaviest: List.filled(count, Heaviest {}),
-    means: List.filled(count * layers, Mean.new()),
-  }
+  Sums { cells, heaviest: List.filled(count, Heaviest {}), means: Means.new(scene, cells) }
 }
 
 pub fn Sums.add_block(edit self, scene: Scene, pixels: Window) {
@@ -141,28 +119,7 @@ inline fn Sums.add_weight(edit self, scene: Scene, pixel: Size, slot: Size, weig
   if weight == 0.0 { return }
 
   if weight > @heaviest[slot].weight { @heaviest[slot] = Heaviest { weight, pixel } }
-  for layer, readings in scene.pass.brightness {
-    invariant every at in 0..@heaviest.size {
-      every other in 0..@layers {
-        identical(@mean(at, other), (old self).mean(at, other))
-          or (at == slot and other < layer and not @mean(at, other).is_empty())
-      }
-    }
-
-    invariant every other in 0..@layers {
-      @mean(slot, other).is_from(scene, other, scene.cell_of(@cells, slot))
-    }
-
-    invariant every other in 0..layer {
-      if scene.reading(other, pixel, scene.cell_of(@cells, slot)) is not none {
-        not @mean(slot, other).is_empty()
-      }
-    }
-
-    if not readings[pixel].is_finite() { continue }
-    prove scene.reading(layer, pixel, scene.cell_of(@cells, slot)) == readings[pixel]
-    @means[slot * @layers + layer].add(readings[pixel], weight)
-  }
+  @means.add(scene, pixel, slot, weight)
 }
 
 pub fn Sums.into_patch(self, scene: Scene) -> Patch {
@@ -175,7 +132,7 @@ pub fn Sums.into_patch(self, scene: Scene) -> Patch {
   grid = scene.grid.window()
   spec reached = scene.reached_cells()
   proof count_ends(grid, reached, @cells)
-  var patch = Patch.empty(@layers)
+  var patch = Patch.empty(scene.pass.brightness.size)
   for row in @cells.top..@cells.bottom {
     invariant patch.is_right(scene) and patch.has_no_repeats()
     invariant patch.hits.size == count_before(grid, reached, @cells, row, @cells.left)
@@ -220,10 +177,5 @@ inline fn Sums.add_hit(self, edit patch: Patch, scene: Scene, slot: Size, cell: 
 
   pixel = @heaviest[slot].pixel
   patch.hits.push(Hit { cell, pixel, angle: scene.angle(pixel), is_cloudy: scene.is_cloudy(pixel) })
-  for layer, edit values in patch.brightness {
-    value = @means[slot * @layers + layer].value()
-    prove is_right_brightness(value, scene, layer, cell)
-
-    values.push(value)
-  }
+  for layer, edit values in patch.brightness { values.push(@means.value(scene, slot, layer)) }
 }

@@ -1,0 +1,86 @@
+// A mean for each layer of brightness in each cell of a tile.
+
+import ./coverage { is_right_brightness }
+import ./mean { Mean }
+import ./scene { Scene }
+import ./window { Window }
+
+// A tile's sums should fit in a core's cache.
+pub const max_tile_side = 128
+
+// A slot is a cell's index in the tile. `means` has all of a cell's layers side by side.
+pub type Means { pub readonly cells: Window, layers: Size, means: List<Mean> }
+  claim @means.size == @cells.area() * @layers
+
+spec fn Means.mean(self, slot: Int, layer: Int) -> Mean {
+  @means.get(slot * @layers + layer) else Mean.new()
+}
+
+// Whether all that the slots hold came from pixels that reach them.
+pub spec fn Means.is_from(self, scene: Scene) -> Bool {
+  @layers == scene.pass.brightness.size and every slot in 0..@cells.area() {
+    cell = scene.cell_of(@cells, slot)
+    every layer in 0..@layers { @mean(slot, layer).is_from(scene, layer, cell) }
+  }
+}
+
+// Whether the slot has taken account of the pixel.
+pub spec fn Means.counts(self, scene: Scene, pixel: Int, slot: Int) -> Bool {
+  cell = scene.cell_of(@cells, slot)
+  every layer in 0..@layers {
+    if scene.reading(layer, pixel, cell) is not none { not @mean(slot, layer).is_empty() }
+  }
+}
+
+pub fn Means.new(scene: Scene, cells: Window) -> Means {
+  proved require not cells.is_empty(), cells.fits_in_square(max_tile_side)
+
+  claim never panics
+  claim result.cells == cells and result.is_from(scene)
+
+  count = (cells.right - cells.left) * (cells.bottom - cells.top)
+  layers = scene.pass.brightness.size
+  Means { cells, layers, means: List.filled(count * layers, Mean.new()) }
+}
+
+pub inline fn Means.add(edit self, scene: Scene, pixel: Size, slot: Size, weight: F64) {
+  spec cell = scene.cell_of(old @cells, slot)
+  proved require @is_from(scene), slot < @cells.area(), scene.reaches(pixel, cell)
+
+  claim never panics
+  claim @cells == old @cells and @is_from(scene)
+  claim @counts(scene, pixel, slot)
+  claim every other in 0..scene.pixel_count() {
+    every at in 0..@cells.area() {
+      if (old self).counts(scene, other, at) { @counts(scene, other, at) }
+    }
+  }
+
+  for layer, readings in scene.pass.brightness {
+    invariant every at in 0..@cells.area() {
+      every other in 0..@layers {
+        identical(@mean(at, other), (old self).mean(at, other))
+          or (at == slot and other < layer and not @mean(at, other).is_empty())
+      }
+    }
+
+    invariant every other in 0..@layers { @mean(slot, other).is_from(scene, other, cell) }
+    invariant every other in 0..layer {
+      if scene.reading(other, pixel, cell) is not none { not @mean(slot, other).is_empty() }
+    }
+
+    if not readings[pixel].is_finite() { continue }
+    prove scene.reading(layer, pixel, cell) == readings[pixel]
+    @means[slot * @layers + layer].add(readings[pixel], weight)
+  }
+}
+
+pub inline fn Means.value(self, scene: Scene, slot: Size, layer: Size) -> F32 {
+  proved require @is_from(scene), slot < @cells.area(), layer < scene.pass.brightness.size
+  proved require every pixel in 0..scene.pixel_count() { @counts(scene, pixel, slot) }
+
+  claim never panics
+  claim is_right_brightness(result, scene, layer, scene.cell_of(@cells, slot))
+
+  @means[slot * @layers + layer].value()
+}
