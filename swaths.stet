@@ -109,7 +109,8 @@ export fn Mosaic.add(edit self, pass: Pass) -> Report fails Problem {
     }
   }
 
-  // A cell that names the pass has all of its values from pixels that reach it.
+  // A cell that names the pass has all of its values from pixels that reach it. If it's clear, its
+  // brightness is from clear ones.
   claim if succeeds {
     every cell in 0..@composite.cell_count() {
       if @sources()[cell] == pass.id { @composite.shows(cell, scene) }
@@ -266,7 +267,8 @@ export fn Mosaic.view_angles(self) -> List<F32> {
   })
 }
 
-// A layer's weighted means. NaN where the cell is empty, or its pass had no reading in this layer.
+// A layer's weighted means, which in a clear cell are of the clear pixels alone. NaN where the cell
+// is empty, or none of those pixels had a reading in this layer.
 export fn Mosaic.brightness(self, layer: Size) -> List<F32> {
   require layer < @composite.brightness_layers(), "there's no such layer of brightness"
 

@@ -311,6 +311,28 @@ test "between two clear looks or two cloudy ones, the straighter wins, in any or
   expect arctic_map(samples).eight() == mosaic.eight()
 }
 
+test "a clear cell averages only its clear pixels, and a cloudy cell all of them" {
+  mosaic = if each(true, false) { arctic_map([mixed]) } else { arctic_map([mixed], [4, 3, 4]) }
+  (flags, kelvin) = (mosaic.categories(0), mosaic.brightness(0))
+  expect flags[cell_at(258, 189)] == 0 and F64(kelvin[cell_at(258, 189)]).is_near(250.729, 0.001)
+  expect flags[cell_at(257, 189)] == 3 and F64(kelvin[cell_at(257, 189)]).is_near(230.351, 0.001)
+
+  var unscreened = Mosaic.new(arctic_grid, 1, 1)
+  expect unscreened.add_sample(mixed) == report_of_eight(won: 8, cleared: 0)
+  expect F64(unscreened.brightness(0)[cell_at(258, 189)]).is_near(244.739, 0.001)
+}
+
+test "a layer that only cloudy pixels have is missing in a clear cell" {
+  var sample = copy mixed
+  sample.brightness.push([F32.nan(), F32.nan(), 40.0, 40.0])
+  var mosaic = Mosaic.screened(arctic_grid, 2, 1, CloudScreen { layer: 0, values: [3, 4] })
+  _ = mosaic.add_sample(sample)
+
+  second = mosaic.brightness(1)
+  expect second[cell_at(258, 189)].is_nan() and second[cell_at(257, 189)] == 40.0
+  expect mosaic.eight() == arctic_map([mixed]).eight()
+}
+
 test "a cell that's won by a look of the same kind isn't cleared" {
   sample = each(cloud, clear)
   var mosaic = arctic_map([sample])

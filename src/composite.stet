@@ -180,11 +180,12 @@ pub spec fn Composite.shows_pixel(self, cell: Int, scene: Scene, pixel: Int) -> 
     }
 }
 
-// Whether all that the cell holds came from pixels that reach it.
+// Whether all that the cell holds came from pixels that reach it, and a clear cell's brightness
+// from clear ones.
 pub spec fn Composite.shows(self, cell: Int, scene: Scene) -> Bool {
   (any pixel in 0..scene.pixel_count() { @shows_pixel(cell, scene, pixel) })
     and every layer in 0..@brightness_layers() {
-      is_right_brightness(@brightness_at(layer, cell), scene, layer, cell)
+      is_right_brightness(@brightness_at(layer, cell), scene, layer, cell, @is_cloudy(cell))
     }
 }
 

@@ -22,18 +22,25 @@ pub spec fn Hit.is_right(self, scene: Scene) -> Bool {
 }
 
 // Whether the value lies between two readings that reach the cell, or is NaN because none does.
-pub spec fn is_right_brightness(value: F32, scene: Scene, layer: Int, cell: Int) -> Bool {
+// The readings of cloudy pixels only count `with_cloud`.
+pub spec fn is_right_brightness(
+  value: F32,
+  scene: Scene,
+  layer: Int,
+  cell: Int,
+  with_cloud: Bool,
+) -> Bool {
   opaque
 
   pixels = scene.pixel_count()
   if value.is_nan() {
-    every pixel in 0..pixels { scene.reading(layer, pixel, cell) is none }
+    every pixel in 0..pixels { scene.reading(layer, pixel, cell, with_cloud) is none }
   } else {
     (any pixel in 0..pixels {
-      scene.reading(layer, pixel, cell) is some(dark) and dark <= value
+      scene.reading(layer, pixel, cell, with_cloud) is some(dark) and dark <= value
     })
       and (any pixel in 0..pixels {
-        scene.reading(layer, pixel, cell) is some(bright) and value <= bright
+        scene.reading(layer, pixel, cell, with_cloud) is some(bright) and value <= bright
       })
   }
 }
@@ -42,8 +49,9 @@ pub spec fn Patch.is_right(self, scene: Scene) -> Bool {
   (every hit in @hits { hit.is_right(scene) })
     and @brightness.size == scene.pass.brightness.size
     and every layer, values in @brightness {
-      values.size == @hits.size
-        and every at, value in values { is_right_brightness(value, scene, layer, @hits[at].cell) }
+      values.size == @hits.size and every at, value in values {
+        is_right_brightness(value, scene, layer, @hits[at].cell, @hits[at].is_cloudy)
+      }
     }
 }
 

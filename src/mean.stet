@@ -11,13 +11,17 @@ pub fn Mean.new() -> Mean {
 pub inline fn Mean.is_empty(self) -> Bool { not (@darkest <= @brightest) }
 
 // Whether it's as new, or both ends of its range are readings that reach the cell.
-pub spec fn Mean.is_from(self, scene: Scene, layer: Int, cell: Int) -> Bool {
+pub spec fn Mean.is_from(self, scene: Scene, layer: Int, cell: Int, with_cloud: Bool) -> Bool {
   if @is_empty() {
     return @darkest == F32.infinity() and @brightest == -F32.infinity()
   }
 
-  (any pixel in 0..scene.pixel_count() { scene.reading(layer, pixel, cell) == @darkest })
-    and (any pixel in 0..scene.pixel_count() { scene.reading(layer, pixel, cell) == @brightest })
+  (any pixel in 0..scene.pixel_count() {
+    scene.reading(layer, pixel, cell, with_cloud) == @darkest
+  })
+    and (any pixel in 0..scene.pixel_count() {
+      scene.reading(layer, pixel, cell, with_cloud) == @brightest
+    })
 }
 
 pub inline fn Mean.add(edit self, reading: F32, weight: F64) {

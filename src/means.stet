@@ -9,7 +9,13 @@ import ./window { Window }
 pub const max_tile_side = 128
 
 // A slot is a cell's index in the tile. `means` has all of a cell's layers side by side.
-pub type Means { pub readonly cells: Window, layers: Size, means: List<Mean> }
+pub type Means {
+  pub readonly cells: Window,
+  // Whether cloudy pixels are averaged too.
+  pub readonly with_cloud: Bool,
+  layers: Size,
+  means: List<Mean>,
+}
   claim @means.size == @cells.area() * @layers
 
 spec fn Means.mean(self, slot: Int, layer: Int) -> Mean {
@@ -20,7 +26,7 @@ spec fn Means.mean(self, slot: Int, layer: Int) -> Mean {
 pub spec fn Means.is_from(self, scene: Scene) -> Bool {
   @layers == scene.pass.brightness.size and every slot in 0..@cells.area() {
     cell = scene.cell_of(@cells, slot)
-    every layer in 0..@layers { @mean(slot, layer).is_from(scene, layer, cell) }
+    every layer in 0..@layers { @mean(slot, layer).is_from(scene, layer, cell, @with_cloud) }
   }
 }
 
@@ -28,27 +34,30 @@ pub spec fn Means.is_from(self, scene: Scene) -> Bool {
 pub spec fn Means.counts(self, scene: Scene, pixel: Int, slot: Int) -> Bool {
   cell = scene.cell_of(@cells, slot)
   every layer in 0..@layers {
-    if scene.reading(layer, pixel, cell) is not none { not @mean(slot, layer).is_empty() }
+    if scene.reading(layer, pixel, cell, @with_cloud) is not none {
+      not @mean(slot, layer).is_empty()
+    }
   }
 }
 
-pub fn Means.new(scene: Scene, cells: Window) -> Means {
+pub fn Means.new(scene: Scene, cells: Window, with_cloud: Bool) -> Means {
   proved require not cells.is_empty(), cells.fits_in_square(max_tile_side)
 
   claim never panics
-  claim result.cells == cells and result.is_from(scene)
+  claim result.cells == cells and result.with_cloud == with_cloud and result.is_from(scene)
 
   count = (cells.right - cells.left) * (cells.bottom - cells.top)
   layers = scene.pass.brightness.size
-  Means { cells, layers, means: List.filled(count * layers, Mean.new()) }
+  Means { cells, with_cloud, layers, means: List.filled(count * layers, Mean.new()) }
 }
 
 pub inline fn Means.add(edit self, scene: Scene, pixel: Size, slot: Size, weight: F64) {
   spec cell = scene.cell_of(old @cells, slot)
   proved require @is_from(scene), slot < @cells.area(), scene.reaches(pixel, cell)
+  proved require @with_cloud or not scene.is_cloudy(pixel)
 
   claim never panics
-  claim @cells == old @cells and @is_from(scene)
+  claim @cells == old @cells and @with_cloud == old @with_cloud and @is_from(scene)
   claim @counts(scene, pixel, slot)
   claim every other in 0..scene.pixel_count() {
     every at in 0..@cells.area() {
@@ -64,13 +73,18 @@ pub inline fn Means.add(edit self, scene: Scene, pixel: Size, slot: Size, weight
       }
     }
 
-    invariant every other in 0..@layers { @mean(slot, other).is_from(scene, other, cell) }
+    invariant every other in 0..@layers {
+      @mean(slot, other).is_from(scene, other, cell, @with_cloud)
+    }
+
     invariant every other in 0..layer {
-      if scene.reading(other, pixel, cell) is not none { not @mean(slot, other).is_empty() }
+      if scene.reading(other, pixel, cell, @with_cloud) is not none {
+        not @mean(slot, other).is_empty()
+      }
     }
 
     if not readings[pixel].is_finite() { continue }
-    prove scene.reading(layer, pixel, cell) == readings[pixel]
+    prove scene.reading(layer, pixel, cell, @with_cloud) == readings[pixel]
     @means[slot * @layers + layer].add(readings[pixel], weight)
   }
 }
@@ -80,7 +94,7 @@ pub inline fn Means.value(self, scene: Scene, slot: Size, layer: Size) -> F32 {
   proved require every pixel in 0..scene.pixel_count() { @counts(scene, pixel, slot) }
 
   claim never panics
-  claim is_right_brightness(result, scene, layer, scene.cell_of(@cells, slot))
+  claim is_right_brightness(result, scene, layer, scene.cell_of(@cells, slot), @with_cloud)
 
   @means[slot * @layers + layer].value()
 }

@@ -5,6 +5,7 @@ import ./grid { Grid }
 import ./projection { Pole }
 import ./resample { resample }
 import ./samples { Sample, bow_tie, polar_grid }
+import ./screen { CloudScreen, Screen }
 
 data Vector { x: F64, y: F64 }
 
@@ -78,9 +79,12 @@ fn weight(spot: Spot, grid: Grid, cell: Size) -> F64 {
   max(1.0 - distance / rim, 0.0).powi(4)
 }
 
-fn expect_same(sample: Sample, grid: Grid) {
+// `cloud` has the flags that the screen lists, or is none if there's no screen.
+fn expect_same(sample: Sample, grid: Grid, cloud: List<u8>?) {
   spots = List.filled_by(sample.latitudes.size, at => spot_of(sample, grid, at)).filter_map(s => s)
-  coverage = sample.lend(pass => resample(pass, grid))
+  cloudy = sample.flags.map(flag => cloud?.has(flag) == true)
+  screen = cloud.map(values => Screen.new(CloudScreen { layer: 0, values }))
+  coverage = sample.lend(pass => resample(pass, grid, screen))
   expect coverage.placed_pixels == spots.size
   expect coverage.placed_pixels + coverage.skipped_pixels
     == List.filled_by(sample.latitudes.size, at => at).count(at => has_reading(sample, at))
@@ -100,10 +104,12 @@ fn expect_same(sample: Sample, grid: Grid) {
     heaviest = reaching.first_where(pair => pair.0 == hit.pixel) else panic("it doesn't reach")
     expect reaching.all(pair => pair.1 <= heaviest.1 + 1e-9)
     expect F64(hit.angle) == (F64(sample.angles[hit.pixel]) * 100.0).round()
+    expect hit.is_cloudy == cloudy[hit.pixel]
 
+    averaged = reaching.filter(pair => cloudy[hit.pixel] or not cloudy[pair.0])
     for layer, readings in sample.brightness {
       value = coverage.patches[which].brightness[layer][at]
-      known = reaching.filter(pair => readings[pair.0].is_finite())
+      known = averaged.filter(pair => readings[pair.0].is_finite())
       expect value.is_nan() == known.is_empty()
       if known.is_empty() { continue }
 
@@ -125,6 +131,9 @@ type Damage =
   | no_readings
   | no_angle
 
+// One of bow_tie's flags, divided by 10.
+type Flag = u8 where it <= 3
+
 type Extent = Size where 2 <= it <= 20
 type ScanHeight = Size where 1 <= it <= 5
 
@@ -137,6 +146,7 @@ test "it agrees with the plain version" (
   coarseness: u8,
   shift: i8,
   damages: List<(u16, Damage)>,
+  cloud: (Flag, Flag),
 ) {
   var sample = bow_tie(columns, rows, rows_per_scan, F64(heading) * 1.4).around(pole)
   for (number, damage) in damages {
@@ -169,9 +179,12 @@ test "it agrees with the plain version" (
   }
 
   centered = polar_grid(18, 301.7 + 20.0 * F64(coarseness), pole)
-  expect_same(sample, Grid { ..centered, rows: 13, left: centered.left + 97.3 * F64(shift) })
+  grid = Grid { ..centered, rows: 13, left: centered.left + 97.3 * F64(shift) }
+  expect_same(sample, grid, none)
+  expect_same(sample, grid, [10 * cloud.0, 10 * cloud.1])
 }
 
 test "it agrees on a pass of several blocks and a grid of several tiles" {
-  expect_same(bow_tie(35, 36, 10, 52.0), polar_grid(30, 1900.0))
+  cloud: List<u8>? = if each(true, false) { [10, 30] } else { none }
+  expect_same(bow_tie(35, 36, 10, 52.0), polar_grid(30, 1900.0), cloud)
 }

@@ -117,10 +117,11 @@ pub spec fn Scene.reached_cells(self) -> [Bool] {
 }
 
 // What the pixel brings to the cell in a layer of brightness. It's none unless the pixel reaches
-// the cell, and its reading is a finite number.
-pub spec fn Scene.reading(self, layer: Int, pixel: Int, cell: Int) -> F32? {
+// the cell, and its reading is a finite number. A cloudy pixel only counts `with_cloud`.
+pub spec fn Scene.reading(self, layer: Int, pixel: Int, cell: Int, with_cloud: Bool) -> F32? {
   value = try @pass.brightness.get(layer)?.get(pixel)
-  if @reaches(pixel, cell) and value.is_finite() { value } else { none }
+  is_counted = @reaches(pixel, cell) and (with_cloud or not @is_cloudy(pixel))
+  if is_counted and value.is_finite() { value } else { none }
 }
 
 // Whether the pixel reaches no cell outside the window.

@@ -10,14 +10,22 @@ import ./window { Window }
 data Heaviest { weight: F64 = 0.0, pixel: Size = 0 }
 
 // What a tile's cells have received so far. A slot is a cell's index in the tile.
-pub type Sums { pub readonly cells: Window, heaviest: List<Heaviest>, means: Means }
+pub type Sums {
+  pub readonly cells: Window,
+  heaviest: List<Heaviest>,
+  means: Means,
+  // Only under a screen. A cell isn't known to be clear until its last pixel has been added.
+  clear_means: Means?,
+}
   claim not @cells.is_empty()
-  claim @heaviest.size == @cells.area() and @means.cells == @cells
+  claim @heaviest.size == @cells.area() and @means.cells == @cells and @means.with_cloud
+  claim if @clear_means is some(clear) { clear.cells == @cells and not clear.with_cloud }
 
 // Whether all that the slots hold came from pixels that reach them.
 pub spec fn Sums.is_from(self, scene: Scene) -> Bool {
   @cells.is_inside(scene.grid.window())
     and @means.is_from(scene)
+    and (if @clear_means is some(clear) { clear.is_from(scene) } else { scene.screen is none })
     and every slot, heaviest in @heaviest {
       cell = scene.cell_of(@cells, slot)
       heaviest.weight == 0.0 or heaviest.weight == scene.weight(heaviest.pixel, cell)
@@ -30,6 +38,7 @@ spec fn Sums.counts(self, scene: Scene, pixel: Int, slot: Int) -> Bool {
   0 <= slot < @heaviest.size
     and @heaviest[slot].weight >= scene.weight(pixel, cell)
     and @means.counts(scene, pixel, slot)
+    and @clear_means?.counts(scene, pixel, slot) != false
 }
 
 pub spec fn Sums.has_added(self, scene: Scene, pixel: Int) -> Bool {
@@ -47,7 +56,16 @@ pub fn Sums.new(scene: Scene, cells: Window) -> Sums {
   }
 
   count = (cells.right - cells.left) * (cells.bottom - cells.top)
-  Sums { cells, heaviest: List.filled(count, Heaviest {}), means: Means.new(scene, cells) }
+  Sums {
+    cells,
+    heaviest: List.filled(count, Heaviest {}),
+    means: Means.new(scene, cells, with_cloud: true),
+    clear_means: if scene.screen is none {
+      none
+    } else {
+      Means.new(scene, cells, with_cloud: false)
+    },
+  }
 }
 
 pub fn Sums.add_block(edit self, scene: Scene, pixels: Window) {
@@ -120,6 +138,9 @@ inline fn Sums.add_weight(edit self, scene: Scene, pixel: Size, slot: Size, weig
 
   if weight > @heaviest[slot].weight { @heaviest[slot] = Heaviest { weight, pixel } }
   @means.add(scene, pixel, slot, weight)
+  if edit @clear_means is some(clear) and not scene.is_cloudy(pixel) {
+    clear.add(scene, pixel, slot, weight)
+  }
 }
 
 pub fn Sums.into_patch(self, scene: Scene) -> Patch {
@@ -176,6 +197,9 @@ inline fn Sums.add_hit(self, edit patch: Patch, scene: Scene, slot: Size, cell: 
   claim patch.hits.last() is some(hit) and hit.cell == cell and patch.hits == old patch.hits + [hit]
 
   pixel = @heaviest[slot].pixel
-  patch.hits.push(Hit { cell, pixel, angle: scene.angle(pixel), is_cloudy: scene.is_cloudy(pixel) })
-  for layer, edit values in patch.brightness { values.push(@means.value(scene, slot, layer)) }
+  is_cloudy = scene.is_cloudy(pixel)
+  patch.hits.push(Hit { cell, pixel, angle: scene.angle(pixel), is_cloudy })
+
+  means = if @clear_means is some(clear) and not is_cloudy { clear } else { @means }
+  for layer, edit values in patch.brightness { values.push(means.value(scene, slot, layer)) }
 }
