@@ -52,6 +52,7 @@ pub data Report {
 pub type Mosaic { grid: Grid, screen: Screen?, composite: Composite }
   claim @composite.cell_count() == @grid.columns * @grid.rows
   claim screen_fits(@screen, @composite.category_layers())
+  claim @composite.is_screened() == (@screen is not none)
 
 // Makes an empty map. Each pass that's added must have this many layers of each kind.
 export fn Mosaic.new(grid: Grid, brightness_layers: Size, category_layers: Size) -> Mosaic {
@@ -82,7 +83,8 @@ export fn Mosaic.screened(
   claim result.composite.brightness_layers() == brightness_layers
     and result.composite.category_layers() == category_layers
 
-  composite = Composite.new(grid.cell_count(), brightness_layers, category_layers)
+  composite =
+    Composite.new(grid.cell_count(), brightness_layers, category_layers, is_screened: true)
   Mosaic { grid, screen: Screen.new(screen), composite }
 }
 
@@ -292,4 +294,17 @@ export fn Mosaic.categories(self, layer: Size) -> List<u8?> {
   claim every cell, value in result { (value is none) == (@composite.look(cell) is none) }
 
   List.filled_by(@composite.cell_count(), cell => @composite.category_at(layer, cell))
+}
+
+// How much of each cell's weight is that of cloudy pixels, among those of its pass that reach it.
+// It runs from 0 to 1, and is NaN where the cell is empty. Without a screen, no pixel is cloudy.
+export fn Mosaic.cloud_shares(self) -> List<F32> {
+  claim never panics
+  claim result.size == @composite.cell_count()
+  claim every cell, share in result { identical(share, @composite.cloud_share_at(cell)) }
+  claim every cell, share in result {
+    if @composite.look(cell) is none { share.is_nan() } else { @screen is not none or share == 0.0 }
+  }
+
+  List.filled_by(@composite.cell_count(), cell => @composite.cloud_share_at(cell))
 }

@@ -262,22 +262,25 @@ fn arctic_map(samples: [Sample], values: [u8] = [3, 4]) -> Mosaic {
 
 fn Mosaic.add_sample(edit self, sample: Sample) -> Report { sample.lend(pass => @add(pass)) }
 
-data Seen { id: Int, angle: F32, kelvin: F32, flag: u8 }
+data Seen { id: Int, angle: F32, kelvin: F32, flag: u8, share: F32 }
 
 // What each of the eight cells holds. All the others have to be empty.
 fn Mosaic.eight(self) -> List<Seen> {
   (sources, angles, kelvin, flags) = (@sources(), @view_angles(), @brightness(0), @categories(0))
+  shares = @cloud_shares()
   expect sources.count(source => source is not none) == 8
+  expect shares.count(share => not share.is_nan()) == 8
   eight_cells.map(cell => Seen {
     id: sources[cell] else panic("the cell is empty"),
     angle: angles[cell],
     kelvin: kelvin[cell],
     flag: flags[cell] else panic("the cell has no flag"),
+    share: shares[cell],
   })
 }
 
-const all_cloud = List.filled(8, Seen { id: 1, angle: 5.0, kelvin: 228.0, flag: 4 })
-const all_clear = List.filled(8, Seen { id: 2, angle: 60.0, kelvin: 255.0, flag: 1 })
+const all_cloud = List.filled(8, Seen { id: 1, angle: 5.0, kelvin: 228.0, flag: 4, share: 1.0 })
+const all_clear = List.filled(8, Seen { id: 2, angle: 60.0, kelvin: 255.0, flag: 1, share: 0.0 })
 
 fn report_of_eight(won: Int, cleared: Int) -> Report {
   Report { skipped_pixels: 0, covered_cells: 8, won_cells: won, cleared_cells: cleared }
@@ -295,7 +298,7 @@ test "with no screen, or one that lists nothing, the straighter cloud wins" {
   var mosaic = if each(true, false) { Mosaic.new(arctic_grid, 1, 1) } else { arctic_map([], []) }
   expect mosaic.add_sample(cloud) == report_of_eight(won: 8, cleared: 0)
   expect mosaic.add_sample(clear) == report_of_eight(won: 0, cleared: 0)
-  expect mosaic.eight() == all_cloud
+  expect mosaic.eight() == all_cloud.map(seen => Seen { ..seen, share: 0.0 })
 }
 
 test "between two clear looks or two cloudy ones, the straighter wins, in any order" {
@@ -320,6 +323,21 @@ test "a clear cell averages only its clear pixels, and a cloudy cell all of them
   var unscreened = Mosaic.new(arctic_grid, 1, 1)
   expect unscreened.add_sample(mixed) == report_of_eight(won: 8, cleared: 0)
   expect F64(unscreened.brightness(0)[cell_at(258, 189)]).is_near(244.739, 0.001)
+}
+
+test "a cell's cloud share is its cloudy pixels' part of the weight" {
+  mosaic = if each(true, false) { arctic_map([mixed]) } else { arctic_map([mixed], [4, 3, 4]) }
+  shares = mosaic.cloud_shares()
+  expect F64(shares[cell_at(258, 189)]).is_near(0.2713, 0.0001)
+  expect F64(shares[cell_at(257, 189)]).is_near(0.9840, 0.0001)
+  expect shares[cell_at(257, 188)] == 1.0 and shares[cell_at(259, 189)] == 0.0
+  expect shares[cell_at(0, 0)].is_nan()
+}
+
+test "the cloud share plays no part in who wins" {
+  mosaic = arctic_map([clear, mixed])
+  expect mosaic.sources()[cell_at(258, 189)] == mixed.id
+  expect mosaic.cloud_shares()[cell_at(258, 189)] > 0.0
 }
 
 test "a layer that only cloudy pixels have is missing in a clear cell" {

@@ -1,6 +1,6 @@
 // Keeps, for each cell, the best look that any pass has had at it, and what that pass saw.
 
-import ./coverage { Hit, Patch, have_no_repeats, is_right_brightness }
+import ./coverage { Hit, Patch, have_no_repeats, is_right_brightness, is_right_share }
 import ./pass { Angle, Pass }
 import ./scene { Scene }
 
@@ -36,9 +36,12 @@ pub type Composite {
   holders: List<Holder?>,
   brightness: List<List<F32>>,
   categories: List<List<u8>>,
+  // None without a screen, where every share is 0.
+  cloud_shares: List<F32>?,
 }
   claim every layer in @brightness { layer.size == @holders.size }
   claim every layer in @categories { layer.size == @holders.size }
+  claim if @cloud_shares is some(layer) { layer.size == @holders.size }
   claim every found in @holders {
     if found is some(holder) { holder.pass < @stamps.size }
   }
@@ -55,8 +58,13 @@ pub type Composite {
     every j in 0..i { @stamps[i].id != @stamps[j].id }
   }
 
-pub fn Composite.new(cells: Size, brightness_layers: Size, category_layers: Size) -> Composite {
-  claim result.cell_count() == cells
+pub fn Composite.new(
+  cells: Size,
+  brightness_layers: Size,
+  category_layers: Size,
+  is_screened: Bool = false,
+) -> Composite {
+  claim result.cell_count() == cells and result.is_screened() == is_screened
   claim result.brightness_layers() == brightness_layers
     and result.category_layers() == category_layers
   claim every cell in 0..cells { result.look(cell) is none }
@@ -67,12 +75,14 @@ pub fn Composite.new(cells: Size, brightness_layers: Size, category_layers: Size
     holders: List<Holder?>.filled(cells, none),
     brightness: List.filled_by(brightness_layers, _ => List.filled(cells, F32.nan())),
     categories: List.filled_by(category_layers, _ => List.filled(cells, u8(0))),
+    cloud_shares: if is_screened { List.filled(cells, F32(0.0)) } else { none },
   }
 }
 
 pub fn Composite.cell_count(self) -> Size { @holders.size }
 pub fn Composite.brightness_layers(self) -> Size { @brightness.size }
 pub fn Composite.category_layers(self) -> Size { @categories.size }
+pub spec fn Composite.is_screened(self) -> Bool { @cloud_shares is not none }
 pub fn Composite.has_pass(self, id: Int) -> Bool { @stamps.any(stamp => stamp.id == id) }
 
 // The look that won the cell, or none if it's empty.
@@ -101,6 +111,16 @@ pub fn Composite.category_at(self, layer: Size, cell: Size) -> u8? {
   claim never panics
 
   if @holders[cell] is none { none } else { @categories[layer][cell] }
+}
+
+// NaN if the cell is empty.
+pub fn Composite.cloud_share_at(self, cell: Size) -> F32 {
+  require cell < @cell_count()
+
+  claim never panics
+
+  if @holders[cell] is none { return F32.nan() }
+  if @cloud_shares is some(shares) { shares[cell] } else { 0.0 }
 }
 
 pub spec fn Composite.names(self, cell: Int, id: Int) -> Bool {
@@ -134,6 +154,7 @@ pub spec fn Composite.has_shape_of(self, other: Composite) -> Bool {
   @cell_count() == other.cell_count()
     and @brightness_layers() == other.brightness_layers()
     and @category_layers() == other.category_layers()
+    and @is_screened() == other.is_screened()
 }
 
 // Whether the cell is the same in both, in its look and in every layer.
@@ -141,6 +162,7 @@ pub spec fn Composite.keeps(self, before: Composite, cell: Int) -> Bool {
   0 <= cell < @cell_count()
     and @has_shape_of(before)
     and @look(cell) == before.look(cell)
+    and identical(@cloud_share_at(cell), before.cloud_share_at(cell))
     and (every layer in 0..@brightness_layers() {
       identical(@brightness_at(layer, cell), before.brightness_at(layer, cell))
     })
@@ -156,6 +178,7 @@ pub spec fn Composite.shows_hit(self, cell: Int, pass: Pass, patch: Patch, at: I
     and patch.hits.get(at) is some(hit)
     and hit.cell == cell
     and @look(cell) == look_of(pass, hit)
+    and identical(@cloud_share_at(cell), hit.cloud_share)
     and (every layer in 0..@brightness_layers() {
       patch.brightness.get(layer)?.get(at) is some(value)
         and identical(@brightness_at(layer, cell), value)
@@ -184,6 +207,7 @@ pub spec fn Composite.shows_pixel(self, cell: Int, scene: Scene, pixel: Int) -> 
 // from clear ones.
 pub spec fn Composite.shows(self, cell: Int, scene: Scene) -> Bool {
   (any pixel in 0..scene.pixel_count() { @shows_pixel(cell, scene, pixel) })
+    and is_right_share(@cloud_share_at(cell), scene, cell)
     and every layer in 0..@brightness_layers() {
       is_right_brightness(@brightness_at(layer, cell), scene, layer, cell, @is_cloudy(cell))
     }
@@ -195,7 +219,9 @@ pub spec fn Composite.fits(self, pass: Pass, patch: Patch) -> Bool {
     and patch.brightness.size == @brightness_layers()
     and (every values in patch.brightness { values.size == patch.hits.size })
     and every hit in patch.hits {
-      hit.cell < @cell_count() and every flags in pass.categories { hit.pixel < flags.size }
+      hit.cell < @cell_count()
+        and (@is_screened() or identical(hit.cloud_share, F32(0.0)))
+        and every flags in pass.categories { hit.pixel < flags.size }
     }
 }
 
@@ -294,6 +320,7 @@ fn Composite.offer_hit(edit self, pass: Pass, patch: Patch, at: Size) -> Bool {
   @holders[hit.cell] = Holder { pass: newest, angle: hit.angle, is_cloudy: hit.is_cloudy }
   for layer, edit values in @brightness { values[hit.cell] = patch.brightness[layer][at] }
   for layer, edit values in @categories { values[hit.cell] = pass.categories[layer][hit.pixel] }
+  if edit @cloud_shares is some(shares) { shares[hit.cell] = hit.cloud_share }
   proof count_differs_at(
     range_list(0, @cell_count()),
     target,

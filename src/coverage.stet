@@ -5,8 +5,15 @@ import ./pass { Angle }
 import ./scene { Scene }
 import ./window { Window }
 
-// A cell that the pass covers, the pixel that weighs most there, and how that pixel saw it.
-pub data Hit { cell: Size, pixel: Size, angle: Angle, is_cloudy: Bool = false }
+// A cell that the pass covers, the pixel that weighs most there, and how that pixel saw it. The
+// share is that of all the pixels that reach the cell.
+pub data Hit {
+  cell: Size,
+  pixel: Size,
+  angle: Angle,
+  is_cloudy: Bool = false,
+  cloud_share: F32 = 0.0,
+}
 
 // Some of the covered cells. Each layer of brightness has a value for each hit.
 pub data Patch { hits: List<Hit>, brightness: List<List<F32>> }
@@ -19,6 +26,15 @@ pub spec fn Hit.is_right(self, scene: Scene) -> Bool {
     and scene.is_heaviest(@pixel, @cell)
     and scene.pass.angle(@pixel) == @angle
     and scene.is_cloudy(@pixel) == @is_cloudy
+    and is_right_share(@cloud_share, scene, @cell)
+}
+
+// Whether the share is 0 if no cloudy pixel reaches the cell, 1 if no clear one does, and never
+// beyond those.
+pub spec fn is_right_share(share: F32, scene: Scene, cell: Int) -> Bool {
+  if not scene.has_cloudy_pixel(cell) { return identical(share, F32(0.0)) }
+  if not scene.has_clear_pixel(cell) { return share == 1.0 }
+  not (share < 0.0 or share > 1.0)
 }
 
 // Whether the value lies between two readings that reach the cell, or is NaN because none does.

@@ -105,6 +105,14 @@ pub spec fn Scene.is_reached(self, cell: Int) -> Bool {
   any pixel in 0..@pixel_count() { @reaches(pixel, cell) }
 }
 
+pub spec fn Scene.has_cloudy_pixel(self, cell: Int) -> Bool {
+  any pixel in 0..@pixel_count() { @reaches(pixel, cell) and @is_cloudy(pixel) }
+}
+
+pub spec fn Scene.has_clear_pixel(self, cell: Int) -> Bool {
+  any pixel in 0..@pixel_count() { @reaches(pixel, cell) and not @is_cloudy(pixel) }
+}
+
 // Whether the pixel reaches the cell, and none weighs more there.
 pub spec fn Scene.is_heaviest(self, pixel: Int, cell: Int) -> Bool {
   @reaches(pixel, cell)

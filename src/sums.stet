@@ -1,5 +1,6 @@
 // Adds up the pixels that reach the cells of one tile.
 
+import ./cloud_sums { CloudSums }
 import ./counting { count_before, count_ends, count_steps }
 import ./coverage { Hit, Patch }
 import ./grid { Ellipse }
@@ -14,18 +15,18 @@ pub type Sums {
   pub readonly cells: Window,
   heaviest: List<Heaviest>,
   means: Means,
-  // Only under a screen. A cell isn't known to be clear until its last pixel has been added.
-  clear_means: Means?,
+  // None without a screen.
+  cloud: CloudSums?,
 }
   claim not @cells.is_empty()
   claim @heaviest.size == @cells.area() and @means.cells == @cells and @means.with_cloud
-  claim if @clear_means is some(clear) { clear.cells == @cells and not clear.with_cloud }
+  claim if @cloud is some(cloud) { cloud.cells() == @cells }
 
 // Whether all that the slots hold came from pixels that reach them.
 pub spec fn Sums.is_from(self, scene: Scene) -> Bool {
   @cells.is_inside(scene.grid.window())
     and @means.is_from(scene)
-    and (if @clear_means is some(clear) { clear.is_from(scene) } else { scene.screen is none })
+    and (if @cloud is some(cloud) { cloud.is_from(scene) } else { scene.screen is none })
     and every slot, heaviest in @heaviest {
       cell = scene.cell_of(@cells, slot)
       heaviest.weight == 0.0 or heaviest.weight == scene.weight(heaviest.pixel, cell)
@@ -38,7 +39,7 @@ spec fn Sums.counts(self, scene: Scene, pixel: Int, slot: Int) -> Bool {
   0 <= slot < @heaviest.size
     and @heaviest[slot].weight >= scene.weight(pixel, cell)
     and @means.counts(scene, pixel, slot)
-    and @clear_means?.counts(scene, pixel, slot) != false
+    and @cloud?.counts(scene, pixel, slot) != false
 }
 
 pub spec fn Sums.has_added(self, scene: Scene, pixel: Int) -> Bool {
@@ -60,11 +61,7 @@ pub fn Sums.new(scene: Scene, cells: Window) -> Sums {
     cells,
     heaviest: List.filled(count, Heaviest {}),
     means: Means.new(scene, cells, with_cloud: true),
-    clear_means: if scene.screen is none {
-      none
-    } else {
-      Means.new(scene, cells, with_cloud: false)
-    },
+    cloud: if scene.screen is none { none } else { CloudSums.new(scene, cells) },
   }
 }
 
@@ -138,9 +135,7 @@ inline fn Sums.add_weight(edit self, scene: Scene, pixel: Size, slot: Size, weig
 
   if weight > @heaviest[slot].weight { @heaviest[slot] = Heaviest { weight, pixel } }
   @means.add(scene, pixel, slot, weight)
-  if edit @clear_means is some(clear) and not scene.is_cloudy(pixel) {
-    clear.add(scene, pixel, slot, weight)
-  }
+  if edit @cloud is some(cloud) { cloud.add(scene, pixel, slot, weight) }
 }
 
 pub fn Sums.into_patch(self, scene: Scene) -> Patch {
@@ -194,12 +189,15 @@ inline fn Sums.add_hit(self, edit patch: Patch, scene: Scene, slot: Size, cell: 
 
   claim never panics
   claim patch.is_right(scene)
-  claim patch.hits.last() is some(hit) and hit.cell == cell and patch.hits == old patch.hits + [hit]
+  claim patch.hits.last() is some(hit)
+    and hit.cell == cell
+    and identical(patch.hits, old patch.hits + [hit])
 
   pixel = @heaviest[slot].pixel
   is_cloudy = scene.is_cloudy(pixel)
-  patch.hits.push(Hit { cell, pixel, angle: scene.angle(pixel), is_cloudy })
+  cloud_share = if @cloud is some(cloud) { cloud.share(scene, slot) } else { F32(0.0) }
+  patch.hits.push(Hit { cell, pixel, angle: scene.angle(pixel), is_cloudy, cloud_share })
 
-  means = if @clear_means is some(clear) and not is_cloudy { clear } else { @means }
+  means = if @cloud is some(cloud) and not is_cloudy { cloud.clear_means } else { @means }
   for layer, edit values in patch.brightness { values.push(means.value(scene, slot, layer)) }
 }
