@@ -1,9 +1,11 @@
+import random
 import ./src/grid { CellSize }
 import ./src/pass { Scanner }
 import ./src/projection { Length, Method, Pole, Projection, wgs84 }
 import ./src/samples { Sample, bow_tie, polar_grid }
 
 const small_grid = polar_grid(24, 1500.0)
+const cloud_flags: List<u8> = [10, 30]
 
 fn mosaic_of(samples: [Sample]) -> Mosaic {
   var mosaic = Mosaic.new(small_grid, 2, 1)
@@ -199,11 +201,20 @@ test "any numbers at all give a consistent map, or a refusal" (
     sample.brightness[1][at] = reading
   }
 
-  var mosaic = Mosaic.new(Grid { ..small_grid, cell_size, left: 0.0, top: 0.0 }, 2, 1)
+  grid = Grid { ..small_grid, cell_size, left: 0.0, top: 0.0 }
+  screen = CloudScreen { layer: 0, values: cloud_flags }
+  var mosaic = if each(true, false) {
+    Mosaic.new(grid, 2, 1)
+  } else {
+    Mosaic.screened(grid, 2, 1, screen)
+  }
+
   _ = sample.lend(pass => mosaic.add(pass)) catch :nothing_placed {}
 
   (brightness, categories) = (mosaic.brightness(0), mosaic.categories(0))
+  shares = mosaic.cloud_shares()
   for cell, source in mosaic.sources() {
+    expect if source is none { shares[cell].is_nan() } else { 0.0 <= shares[cell] <= 1.0 }
     expect brightness[cell].is_finite() == (source is not none)
     expect if categories[cell] is some(flag) { sample.flags.has(flag) } else { source is none }
   }
@@ -379,4 +390,108 @@ test "the screen reads only its own layer, even on a map of categories alone" {
   }
 
   expect mosaic.sources()[cell_at(258, 189)] == if layer == 0 { clear.id } else { cloud.id }
+}
+
+fn screened_mosaic_of(samples: [Sample]) -> Mosaic {
+  var mosaic = Mosaic.screened(small_grid, 2, 1, CloudScreen { layer: 0, values: cloud_flags })
+  for sample in samples { _ = mosaic.add_sample(sample) }
+  mosaic
+}
+
+fn Mosaic.cloudy_cells(self) -> List<Bool> { @categories(0).map(flag => flag == 10 or flag == 30) }
+
+fn Mosaic.clear_cells(self) -> List<Bool> { @categories(0).map(flag => flag == 0 or flag == 20) }
+
+// A pass that's half cloudy, and lacks a quarter of its readings in each layer.
+fn patchy_pass(id: Size, heading: Few, seconds: Few, seed: u16) -> Sample {
+  var sample = bow_tie(11, 12 + 2 * id, 4, F64(heading) * 50.0), rng = random.new(seed)
+  for at, edit flag in sample.flags {
+    flag = u8(10 * rng.below(4))
+    for edit layer in sample.brightness {
+      if rng.below(4) == 0 { layer[at] = F32.nan() }
+    }
+  }
+
+  Sample { ..sample, id, time: Moment.from_seconds(seconds) }
+}
+
+test "a cell goes to the best clear look, or else is as it would be with no screen" (
+  plans: [(Few, Few, u16); 4],
+  turn: Few,
+) {
+  samples = List.filled_by(4, id => patchy_pass(id, plans[id].0, plans[id].1, plans[id].2))
+  alone = samples.map(sample => screened_mosaic_of([sample]))
+  (angles, cells) = (alone.map(mosaic => mosaic.view_angles()), alone.map(mosaic => mosaic.cells()))
+  shares = alone.map(mosaic => mosaic.cloud_shares())
+  seen_clear = samples.map(sample => mosaic_of([sample]).clear_cells())
+  unscreened = mosaic_of(samples).cells()
+
+  together = screened_mosaic_of(samples[turn..] + samples[..turn].reversed())
+  together_shares = together.cloud_shares()
+  for at, cell in together.cells() {
+    clear_looks = [0, 1, 2, 3].filter(id => seen_clear[id][at])
+    best = clear_looks.min_by(id => (angles[id][at], -plans[id].1, -id))
+    expect cell == if best is some(id) { cells[id][at] } else { unscreened[at] }
+    expect (cell.0 is none) == (unscreened[at].0 is none)
+    expect if cell.0 is some(id) {
+      together_shares[at] == shares[id][at]
+    } else {
+      together_shares[at].is_nan()
+    }
+  }
+}
+
+test "what a cloudy pixel reads makes no difference to a clear cell" (
+  heading: Few,
+  seed: u16,
+  reading: F32,
+) {
+  sample = patchy_pass(0, heading, 0, seed)
+  var changed = copy sample
+  for at, flag in sample.flags {
+    // A pixel with no reading covers nothing, so each one has to keep a reading, or keep none.
+    if not cloud_flags.has(flag) or not sample.brightness[0][at].is_finite() { continue }
+    changed.brightness[0][at] = if reading.is_finite() { reading } else { F32.max_value() }
+    changed.brightness[1][at] = reading
+  }
+
+  mosaic = screened_mosaic_of([sample])
+  (before, after) = (mosaic.cells(), screened_mosaic_of([changed]).cells())
+  expect before != after and mosaic.clear_cells().has(true)
+  for at, is_clear in mosaic.clear_cells() {
+    if is_clear { expect before[at] == after[at] }
+  }
+}
+
+test "the report counts the cells whose flags turned clear, and otherwise ignores cloud" (
+  plans: [(Few, Few, u16); 3],
+) {
+  var mosaic = screened_mosaic_of([]), unscreened = mosaic_of([])
+  for id, (heading, seconds, seed) in plans {
+    var sample = patchy_pass(id, heading, seconds, seed)
+    sample.latitudes[Int(seed) % 100] = F32.nan()
+    was_cloudy = mosaic.cloudy_cells()
+    report = mosaic.add_sample(sample)
+
+    is_clear = mosaic.clear_cells()
+    cleared = List.filled_by(is_clear.size, at => was_cloudy[at] and is_clear[at])
+    expect report == Report {
+      ..unscreened.add_sample(sample),
+      won_cells: mosaic.sources().count(source => source == id),
+      cleared_cells: cleared.count(is_cleared => is_cleared),
+    }
+  }
+}
+
+test "a tie in weight between a clear pixel and a cloudy one goes as it does with no screen" {
+  // Each pixel of the second scan lies exactly on one of the first.
+  var sample = bow_tie(5, 4, 2, 0.0)
+  for at in 0..10 { sample.repeat_position(at, at + 10) }
+  (first, second) = each((u8(0), u8(10)), (u8(10), u8(0)))
+  sample.flags = List.filled(10, first) + List.filled(10, second)
+
+  mosaic = screened_mosaic_of([sample])
+  expect mosaic.categories(0) == mosaic_of([sample]).categories(0)
+  shares = mosaic.cloud_shares().filter(share => not share.is_nan())
+  expect not shares.is_empty() and shares.all(share => share == 0.5)
 }
