@@ -2,12 +2,16 @@
 
 use ice_map::{arctic_grid, picture, satellite};
 use std::{error::Error, process::ExitCode, time::Instant};
-use stet_swaths::Mosaic;
+use stet_swaths::{CloudScreen, Mosaic};
 
-const USAGE: &str = "usage: ice_map OUT.ppm [PASSES PIXELS_PER_ROW CELLS_PER_SIDE]";
+const SCREEN_OPTION: &str = "--screen-clouds";
+const USAGE: &str =
+    "usage: ice_map [--screen-clouds] OUT.ppm [PASSES PIXELS_PER_ROW CELLS_PER_SIDE]";
 
 fn run(args: &[String]) -> Result<(), Box<dyn Error>> {
-    let (path, passes, columns, side) = match args {
+    let is_screened = args.iter().any(|arg| arg == SCREEN_OPTION);
+    let args: Vec<_> = args.iter().filter(|&arg| arg != SCREEN_OPTION).collect();
+    let (path, passes, columns, side) = match args[..] {
         [path] => (path, 5, 1354, 1000),
         [path, passes, columns, side] => (path, passes.parse()?, columns.parse()?, side.parse()?),
         _ => return Err(USAGE.into()),
@@ -17,13 +21,19 @@ fn run(args: &[String]) -> Result<(), Box<dyn Error>> {
     }
 
     let grid = arctic_grid(side);
-    let mut mosaic = Mosaic::new(&grid, 1, 1)?;
+    let mut mosaic = if is_screened {
+        Mosaic::screened(&grid, 1, 1, &CloudScreen { layer: 0, values: vec![satellite::CLOUD] })?
+    } else {
+        Mosaic::new(&grid, 1, 1)?
+    };
     for orbit in 0..passes {
         let pass = satellite::receive(orbit, columns);
         let start = Instant::now();
         let report = mosaic.add(&pass)?;
+        let cleared =
+            if is_screened { format!(", cleared {}", report.cleared_cells) } else { String::new() };
         println!(
-            "pass {orbit}: {} pixels, {} skipped, won {} of {} cells in {:.2?}",
+            "pass {orbit}: {} pixels, {} skipped, won {} of {} cells{cleared} in {:.2?}",
             pass.latitudes.len(),
             report.skipped_pixels,
             report.won_cells,

@@ -1,4 +1,7 @@
+use ice_map::arctic_grid;
+use ice_map::satellite::{receive, CLOUD};
 use std::process::Command;
+use stet_swaths::Mosaic;
 
 fn ice_map() -> Command {
     Command::new(env!("CARGO_BIN_EXE_ice_map"))
@@ -21,6 +24,44 @@ fn full_size_passes_give_the_same_picture_on_one_core_and_on_four() {
     assert_eq!(pixels.len(), 5600 * 2800 * 3);
     assert!(pixels.chunks(3).filter(|&color| color != [24, 24, 28]).count() > 5_000_000);
     assert!(picture == picture_on("4"));
+}
+
+#[test]
+fn the_screen_option_clears_clouds_and_says_how_many() {
+    // Returns what each pass printed that it cleared, and how many of the cells are cloudy.
+    let run = |options: &[&str]| {
+        let path = format!("{}/screen-{}.ppm", env!("CARGO_TARGET_TMPDIR"), options.len());
+        let output = ice_map().args(options).args([&path, "5", "201", "400"]).output().unwrap();
+        assert!(output.status.success());
+        let printed = String::from_utf8(output.stdout).unwrap();
+        let counts = printed.split(", cleared ").skip(1).map(|rest| rest.split(' ').next());
+        let picture = std::fs::read(path).unwrap();
+        let colors = picture.strip_prefix(b"P6\n800 400\n255\n").unwrap().chunks(3);
+        (
+            counts.map(|count| count.unwrap().parse().unwrap()).collect::<Vec<usize>>(),
+            colors.filter(|&color| color == [190, 175, 160]).count(),
+        )
+    };
+
+    let ((unprinted, cloudy), (cleared, still_cloudy)) = (run(&[]), run(&["--screen-clouds"]));
+    assert!(unprinted.is_empty() && still_cloudy < cloudy);
+    assert_eq!(cleared, cells_first_seen_clear());
+}
+
+/// For each pass, the cells that it sees clear and earlier ones saw only cloudy, with no screen.
+fn cells_first_seen_clear() -> Vec<usize> {
+    let mut only_cloudy = vec![None; 400 * 400];
+    let mut counts = vec![0; 5];
+    for (orbit, count) in (0..).zip(&mut counts) {
+        let mut alone = Mosaic::new(&arctic_grid(400), 1, 1).unwrap();
+        alone.add(&receive(orbit, 201)).unwrap();
+        for (so_far, flag) in only_cloudy.iter_mut().zip(alone.categories(0).unwrap()) {
+            let Some(flag) = flag else { continue };
+            *count += usize::from(*so_far == Some(true) && flag != CLOUD);
+            *so_far = Some(*so_far != Some(false) && flag == CLOUD);
+        }
+    }
+    counts
 }
 
 #[test]

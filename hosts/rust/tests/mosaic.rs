@@ -18,7 +18,8 @@ fn mosaic_of(grid: &Grid, passes: &[Pass]) -> Mosaic {
 fn contents(mosaic: &Mosaic) -> impl PartialEq {
     let bits = |layer: Vec<f32>| layer.into_iter().map(f32::to_bits).collect::<Vec<_>>();
     let floats = (bits(mosaic.brightness(0).unwrap()), bits(mosaic.view_angles().unwrap()));
-    (mosaic.sources().unwrap(), mosaic.categories(0).unwrap(), floats)
+    let shares = bits(mosaic.cloud_shares().unwrap());
+    (mosaic.sources().unwrap(), mosaic.categories(0).unwrap(), floats, shares)
 }
 
 fn cell_at(grid: &Grid, latitude: f64, longitude: f64) -> usize {
@@ -222,4 +223,51 @@ fn a_screen_on_a_layer_that_the_map_lacks_is_refused() {
         let Err(error) = screened(category_layers, layer) else { panic!("it wasn't refused") };
         assert!(error.to_string().contains("there's no such layer of categories to screen"));
     }
+}
+
+fn screened_mosaic_of(grid: &Grid, passes: &[Pass]) -> Mosaic {
+    let screen = CloudScreen { layer: 0, values: vec![CLOUD] };
+    let mut mosaic = Mosaic::screened(grid, 1, 1, &screen).unwrap();
+    for pass in passes {
+        assert_eq!(mosaic.add(pass).unwrap().skipped_pixels, 0);
+    }
+    mosaic
+}
+
+#[test]
+fn after_a_screened_day_only_cells_that_no_pass_saw_clear_hold_any_cloud() {
+    let grid = arctic_grid(300);
+    let passes: Vec<Pass> = (0..14).map(|orbit| receive(orbit, 151)).collect();
+    let flags_alone = passes.chunks(1).map(|pass| mosaic_of(&grid, pass).categories(0).unwrap());
+    let flags_alone: Vec<_> = flags_alone.collect();
+    let read = |map: Mosaic| (map.sources().unwrap(), map.brightness(0).unwrap());
+    let (plain_sources, plain_kelvin) = read(mosaic_of(&grid, &passes));
+    let mosaic = screened_mosaic_of(&grid, &passes);
+    let flags = mosaic.categories(0).unwrap();
+    let (sources, kelvin) = read(mosaic);
+
+    for (cell, flag) in flags.iter().enumerate() {
+        if flags_alone.iter().any(|flags| matches!(flags[cell], Some(WATER | ICE))) {
+            // Cloud is at 228 K, and the coldest ice is over 237 K.
+            assert!(matches!(flag, Some(WATER | ICE)) && kelvin[cell] > 237.0, "cell {cell}");
+        } else {
+            assert_eq!(sources[cell], plain_sources[cell]);
+            assert_eq!(kelvin[cell].to_bits(), plain_kelvin[cell].to_bits());
+        }
+    }
+    assert!(flags.contains(&Some(CLOUD)) && sources != plain_sources);
+}
+
+#[test]
+fn threads_that_share_a_screened_mosaic_get_the_same_map_in_any_order() {
+    let grid = arctic_grid(300);
+    let passes: Vec<Pass> = (0..6).map(|orbit| receive(orbit, 151)).collect();
+    let shared = std::sync::Mutex::new(screened_mosaic_of(&grid, &[]));
+    std::thread::scope(|scope| {
+        for pass in passes.iter().rev() {
+            scope.spawn(|| shared.lock().unwrap().add(pass).unwrap());
+        }
+    });
+    let in_order = screened_mosaic_of(&grid, &passes);
+    assert!(contents(&shared.into_inner().unwrap()) == contents(&in_order));
 }
