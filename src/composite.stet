@@ -1,6 +1,8 @@
 // Keeps, for each cell, the best look that any pass has had at it, and what that pass saw.
 
-import ./coverage { Hit, Patch, have_no_repeats, is_right_brightness, is_right_share }
+import ./coverage {
+  Cloud, Hit, Patch, have_no_repeats, is_right_brightness, is_right_share, no_cloud,
+}
 import ./pass { Angle, Pass }
 import ./scene { Scene }
 
@@ -27,8 +29,8 @@ fn Look.beats(self, other: Look) -> Bool {
 
 data Stamp { id: Int, time: Moment }
 
-// A Look in a third of the memory. `pass` is a position in the list of stamps.
-data Holder { pass: u32, angle: Angle, is_cloudy: Bool }
+// A Look in a third of the memory, but for its cloud. `pass` is a position in the list of stamps.
+data Holder { pass: u32, angle: Angle }
 
 // Each layer has a value for each cell, which means nothing until the cell has a holder.
 pub type Composite {
@@ -36,12 +38,12 @@ pub type Composite {
   holders: List<Holder?>,
   brightness: List<List<F32>>,
   categories: List<List<u8>>,
-  // None without a screen, where every share is 0.
-  cloud_shares: List<F32>?,
+  // None without a screen.
+  clouds: List<Cloud>?,
 }
   claim every layer in @brightness { layer.size == @holders.size }
   claim every layer in @categories { layer.size == @holders.size }
-  claim if @cloud_shares is some(layer) { layer.size == @holders.size }
+  claim if @clouds is some(layer) { layer.size == @holders.size }
   claim every found in @holders {
     if found is some(holder) { holder.pass < @stamps.size }
   }
@@ -75,14 +77,14 @@ pub fn Composite.new(
     holders: List<Holder?>.filled(cells, none),
     brightness: List.filled_by(brightness_layers, _ => List.filled(cells, F32.nan())),
     categories: List.filled_by(category_layers, _ => List.filled(cells, u8(0))),
-    cloud_shares: if is_screened { List.filled(cells, F32(0.0)) } else { none },
+    clouds: if is_screened { List.filled(cells, no_cloud) } else { none },
   }
 }
 
 pub fn Composite.cell_count(self) -> Size { @holders.size }
 pub fn Composite.brightness_layers(self) -> Size { @brightness.size }
 pub fn Composite.category_layers(self) -> Size { @categories.size }
-pub spec fn Composite.is_screened(self) -> Bool { @cloud_shares is not none }
+pub spec fn Composite.is_screened(self) -> Bool { @clouds is not none }
 pub fn Composite.has_pass(self, id: Int) -> Bool { @stamps.any(stamp => stamp.id == id) }
 
 // The look that won the cell, or none if it's empty.
@@ -93,7 +95,13 @@ pub fn Composite.look(self, cell: Size) -> Look? {
 
   holder = try @holders[cell]
   stamp = @stamps[Int(holder.pass)]
-  Look { id: stamp.id, time: stamp.time, angle: holder.angle, is_cloudy: holder.is_cloudy }
+  Look { id: stamp.id, time: stamp.time, angle: holder.angle, is_cloudy: @cloud_at(cell).is_cloudy }
+}
+
+fn Composite.cloud_at(self, cell: Size) -> Cloud {
+  proved require cell < @cell_count()
+
+  if @clouds is some(clouds) { clouds[cell] } else { no_cloud }
 }
 
 // NaN if the cell is empty, or its pass had no reading in this layer.
@@ -119,8 +127,7 @@ pub fn Composite.cloud_share_at(self, cell: Size) -> F32 {
 
   claim never panics
 
-  if @holders[cell] is none { return F32.nan() }
-  if @cloud_shares is some(shares) { shares[cell] } else { 0.0 }
+  if @holders[cell] is none { F32.nan() } else { @cloud_at(cell).share }
 }
 
 pub spec fn Composite.names(self, cell: Int, id: Int) -> Bool {
@@ -177,8 +184,8 @@ pub spec fn Composite.shows_hit(self, cell: Int, pass: Pass, patch: Patch, at: I
   0 <= cell < @cell_count()
     and patch.hits.get(at) is some(hit)
     and hit.cell == cell
-    and @look(cell) == look_of(pass, hit)
-    and identical(@cloud_share_at(cell), hit.cloud_share)
+    and @look(cell) == look_of(pass, hit, patch.cloud(at))
+    and identical(@cloud_share_at(cell), patch.cloud(at).share)
     and (every layer in 0..@brightness_layers() {
       patch.brightness.get(layer)?.get(at) is some(value)
         and identical(@brightness_at(layer, cell), value)
@@ -217,16 +224,15 @@ pub spec fn Composite.shows(self, cell: Int, scene: Scene) -> Bool {
 pub spec fn Composite.fits(self, pass: Pass, patch: Patch) -> Bool {
   pass.categories.size == @category_layers()
     and patch.brightness.size == @brightness_layers()
+    and (@is_screened() or patch.clouds.is_empty())
     and (every values in patch.brightness { values.size == patch.hits.size })
     and every hit in patch.hits {
-      hit.cell < @cell_count()
-        and (@is_screened() or identical(hit.cloud_share, F32(0.0)))
-        and every flags in pass.categories { hit.pixel < flags.size }
+      hit.cell < @cell_count() and every flags in pass.categories { hit.pixel < flags.size }
     }
 }
 
-pub spec fn look_of(pass: Pass, hit: Hit) -> Look {
-  Look { id: pass.id, time: pass.time, angle: hit.angle, is_cloudy: hit.is_cloudy }
+pub spec fn look_of(pass: Pass, hit: Hit, cloud: Cloud) -> Look {
+  Look { id: pass.id, time: pass.time, angle: hit.angle, is_cloudy: cloud.is_cloudy }
 }
 
 // Whether each cell was either left alone or replaced whole by a hit, and its look is no worse.
@@ -245,7 +251,9 @@ pub spec fn Composite.draws_on(self, before: Composite, pass: Pass, patches: [Pa
 // Whether no cell ended up with a worse look than the pass offered it.
 pub spec fn Composite.misses_nothing(self, pass: Pass, patches: [Patch]) -> Bool {
   every patch in patches {
-    every hit in patch.hits { @matches_or_beats(hit.cell, look_of(pass, hit)) }
+    every at, hit in patch.hits {
+      @matches_or_beats(hit.cell, look_of(pass, hit, patch.cloud(at)))
+    }
   }
 }
 
@@ -285,12 +293,11 @@ pub fn Composite.overlay(edit self, pass: Pass, patches: [Patch]) -> Gains {
         }
       }
 
-      hit = patch.hits[at]
-      was_cloudy = @holders[hit.cell]?.is_cloudy == true
+      was_cloudy = @look(patch.hits[at].cell)?.is_cloudy == true
       if not @offer_hit(pass, patch, at) { continue }
 
       won += 1
-      if was_cloudy and not hit.is_cloudy { cleared += 1 }
+      if was_cloudy and not patch.cloud(at).is_cloudy { cleared += 1 }
     }
   }
 
@@ -305,22 +312,23 @@ fn Composite.offer_hit(edit self, pass: Pass, patch: Patch, at: Size) -> Bool {
   spec target = patch.hits[at].cell
   claim never panics except [too_many_passes]
   claim @stamps == old @stamps and @has_shape_of(old self)
-  claim result == not (old self).matches_or_beats(target, look_of(pass, patch.hits[at]))
+  claim result
+    == not (old self).matches_or_beats(target, look_of(pass, patch.hits[at], patch.cloud(at)))
   claim if result { @shows_hit(target, pass, patch, at) } else { identical(self, old self) }
   claim every cell in 0..@cell_count() { cell == target or @keeps(old self, cell) }
   claim if result and not (old self).names(target, pass.id) {
     @cells_of(pass.id) == (old self).cells_of(pass.id) + 1
   }
 
-  hit = patch.hits[at]
-  offered = Look { id: pass.id, time: pass.time, angle: hit.angle, is_cloudy: hit.is_cloudy }
+  (hit, cloud) = (patch.hits[at], patch.cloud(at))
+  offered = Look { id: pass.id, time: pass.time, angle: hit.angle, is_cloudy: cloud.is_cloudy }
   if @look(hit.cell) is some(held) and not offered.beats(held) { return false }
 
   newest = u32.of(@stamps.size - 1) else too_many_passes()
-  @holders[hit.cell] = Holder { pass: newest, angle: hit.angle, is_cloudy: hit.is_cloudy }
+  @holders[hit.cell] = Holder { pass: newest, angle: hit.angle }
   for layer, edit values in @brightness { values[hit.cell] = patch.brightness[layer][at] }
   for layer, edit values in @categories { values[hit.cell] = pass.categories[layer][hit.pixel] }
-  if edit @cloud_shares is some(shares) { shares[hit.cell] = hit.cloud_share }
+  if edit @clouds is some(clouds) { clouds[hit.cell] = cloud }
   proof count_differs_at(
     range_list(0, @cell_count()),
     target,

@@ -5,28 +5,30 @@ import ./pass { Angle }
 import ./scene { Scene }
 import ./window { Window }
 
-// A cell that the pass covers, the pixel that weighs most there, and how that pixel saw it. The
-// share is that of all the pixels that reach the cell.
-pub data Hit {
-  cell: Size,
-  pixel: Size,
-  angle: Angle,
-  is_cloudy: Bool = false,
-  cloud_share: F32 = 0.0,
-}
+// A cell that the pass covers, the pixel that weighs most there, and that pixel's angle.
+pub data Hit { cell: Size, pixel: Size, angle: Angle }
 
-// Some of the covered cells. Each layer of brightness has a value for each hit.
-pub data Patch { hits: List<Hit>, brightness: List<List<F32>> }
+// Whether the pixel that weighs most in a cell is cloudy, and the cloudy pixels' share of the
+// weight there. It's kept in lists of its own, so that a map with no screen doesn't pay for it.
+pub data Cloud { is_cloudy: Bool, share: F32 }
+
+pub const no_cloud = Cloud { is_cloudy: false, share: 0.0 }
+
+// Some of the covered cells. Each layer of brightness has a value for each hit. So does `clouds`
+// under a screen, and otherwise it's empty.
+pub data Patch { hits: List<Hit>, brightness: List<List<F32>>, clouds: List<Cloud> = [] }
+
+pub fn Patch.cloud(self, at: Int) -> Cloud { @clouds.get(at) else no_cloud }
 
 // Of the pixels that have a reading, those without a footprint or an angle are skipped.
 pub data Coverage { patches: List<Patch>, placed_pixels: Int, skipped_pixels: Int }
 
-pub spec fn Hit.is_right(self, scene: Scene) -> Bool {
+pub spec fn Hit.is_right(self, scene: Scene, cloud: Cloud) -> Bool {
   @cell < scene.grid.cell_count()
     and scene.is_heaviest(@pixel, @cell)
     and scene.pass.angle(@pixel) == @angle
-    and scene.is_cloudy(@pixel) == @is_cloudy
-    and is_right_share(@cloud_share, scene, @cell)
+    and scene.is_cloudy(@pixel) == cloud.is_cloudy
+    and is_right_share(cloud.share, scene, @cell)
 }
 
 // Whether the share is 0 if no cloudy pixel reaches the cell, 1 if no clear one does, and never
@@ -62,11 +64,12 @@ pub spec fn is_right_brightness(
 }
 
 pub spec fn Patch.is_right(self, scene: Scene) -> Bool {
-  (every hit in @hits { hit.is_right(scene) })
+  (every at, hit in @hits { hit.is_right(scene, @cloud(at)) })
+    and @clouds.size == (if scene.screen is none { 0 } else { @hits.size })
     and @brightness.size == scene.pass.brightness.size
     and every layer, values in @brightness {
       values.size == @hits.size and every at, value in values {
-        is_right_brightness(value, scene, layer, @hits[at].cell, @hits[at].is_cloudy)
+        is_right_brightness(value, scene, layer, @hits[at].cell, @cloud(at).is_cloudy)
       }
     }
 }

@@ -104,13 +104,14 @@ fn expect_same(sample: Sample, grid: Grid, cloud: List<u8>?) {
     heaviest = reaching.first_where(pair => pair.0 == hit.pixel) else panic("it doesn't reach")
     expect reaching.all(pair => pair.1 <= heaviest.1 + 1e-9)
     expect F64(hit.angle) == (F64(sample.angles[hit.pixel]) * 100.0).round()
-    expect hit.is_cloudy == cloudy[hit.pixel]
 
+    found_cloud = coverage.patches[which].cloud(at)
+    expect found_cloud.is_cloudy == cloudy[hit.pixel]
     share =
       reaching.filter(pair => cloudy[pair.0]).sum(pair => pair.1) / reaching.sum(pair => pair.1)
-    expect 0.0 <= hit.cloud_share <= 1.0 and F64(hit.cloud_share).is_near(share, 1e-6)
-    if reaching.all(pair => not cloudy[pair.0]) { expect hit.cloud_share == 0.0 }
-    if reaching.all(pair => cloudy[pair.0]) { expect hit.cloud_share == 1.0 }
+    expect 0.0 <= found_cloud.share <= 1.0 and F64(found_cloud.share).is_near(share, 1e-6)
+    if reaching.all(pair => not cloudy[pair.0]) { expect found_cloud.share == 0.0 }
+    if reaching.all(pair => cloudy[pair.0]) { expect found_cloud.share == 1.0 }
 
     averaged = reaching.filter(pair => cloudy[hit.pixel] or not cloudy[pair.0])
     for layer, readings in sample.brightness {

@@ -1,15 +1,20 @@
-import ./coverage { Hit }
+import ./coverage { Cloud, Hit }
 import ./projection { Pole }
 import ./samples { Sample, bow_tie, polar_grid }
+import ./screen { CloudScreen, Screen }
 
-data Cell { hit: Hit, brightness: List<F32> }
+data Cell { hit: Hit, brightness: List<F32>, cloud: Cloud }
 
 fn Coverage.cells(self, grid: Grid) -> List<Cell?> {
   var cells = List<Cell?>.filled(grid.cell_count(), none)
   for patch in @patches {
     for at, hit in patch.hits {
       if cells[hit.cell] is not none { panic("a cell was covered twice") }
-      cells[hit.cell] = Cell { hit, brightness: patch.brightness.map(layer => layer[at]) }
+      cells[hit.cell] = Cell {
+        hit,
+        brightness: patch.brightness.map(layer => layer[at]),
+        cloud: patch.cloud(at),
+      }
     }
   }
 
@@ -88,6 +93,7 @@ test "the size of the tiles makes no difference" {
   sample = bow_tie(41, 40, 10, 31.0)
   grid = Grid { ..polar_grid(50, 1000.0), rows: 37 }
   side = each(1, 7, 64)
-  tiled = sample.lend(pass => resample_in_tiles(Scene.new(pass, grid), side).cells(grid))
-  expect tiled == cells_of(sample, grid)
+  screen = each(none, some(Screen.new(CloudScreen { layer: 0, values: [10, 30] })))
+  tiled = sample.lend(pass => resample_in_tiles(Scene.new(pass, grid, screen), side).cells(grid))
+  expect tiled == sample.lend(pass => resample(pass, grid, screen).cells(grid))
 }

@@ -2,7 +2,7 @@
 
 import ./cloud_sums { CloudSums }
 import ./counting { count_before, count_ends, count_steps }
-import ./coverage { Hit, Patch }
+import ./coverage { Cloud, Hit, Patch }
 import ./grid { Ellipse }
 import ./means { Means, max_tile_side }
 import ./scene { Scene }
@@ -189,14 +189,15 @@ inline fn Sums.add_hit(self, edit patch: Patch, scene: Scene, slot: Size, cell: 
 
   claim never panics
   claim patch.is_right(scene)
-  claim patch.hits.last() is some(hit)
-    and hit.cell == cell
-    and identical(patch.hits, old patch.hits + [hit])
+  claim patch.hits.last() is some(hit) and hit.cell == cell and patch.hits == old patch.hits + [hit]
 
   pixel = @heaviest[slot].pixel
+  patch.hits.push(Hit { cell, pixel, angle: scene.angle(pixel) })
+
   is_cloudy = scene.is_cloudy(pixel)
-  cloud_share = if @cloud is some(cloud) { cloud.share(scene, slot) } else { F32(0.0) }
-  patch.hits.push(Hit { cell, pixel, angle: scene.angle(pixel), is_cloudy, cloud_share })
+  if @cloud is some(cloud) {
+    patch.clouds.push(Cloud { is_cloudy, share: cloud.share(scene, slot) })
+  }
 
   means = if @cloud is some(cloud) and not is_cloudy { cloud.clear_means } else { @means }
   for layer, edit values in patch.brightness { values.push(means.value(scene, slot, layer)) }
