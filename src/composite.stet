@@ -293,36 +293,44 @@ pub fn Composite.overlay(edit self, pass: Pass, patches: [Patch]) -> Gains {
         }
       }
 
-      was_cloudy = @look(patch.hits[at].cell)?.is_cloudy == true
-      if not @offer_hit(pass, patch, at) { continue }
-
-      won += 1
-      if was_cloudy and not patch.cloud(at).is_cloudy { cleared += 1 }
+      outcome = @offer_hit(pass, patch, at)
+      if outcome is not :lost { won += 1 }
+      if outcome is :cleared { cleared += 1 }
     }
   }
 
   Gains { won, cleared }
 }
 
-// Returns whether the hit won its cell. The pass is the one that was stamped last.
-fn Composite.offer_hit(edit self, pass: Pass, patch: Patch, at: Size) -> Bool {
+// `cleared` is a win that turns a cloudy cell clear.
+type Outcome = lost | won | cleared
+
+// The pass is the one that was stamped last.
+fn Composite.offer_hit(edit self, pass: Pass, patch: Patch, at: Size) -> Outcome {
   proved require at < patch.hits.size, @fits(pass, patch)
   proved require @stamps.last() == Stamp { id: pass.id, time: pass.time }
 
   spec target = patch.hits[at].cell
   claim never panics except [too_many_passes]
   claim @stamps == old @stamps and @has_shape_of(old self)
-  claim result
-    == not (old self).matches_or_beats(target, look_of(pass, patch.hits[at], patch.cloud(at)))
-  claim if result { @shows_hit(target, pass, patch, at) } else { identical(self, old self) }
+  claim (result is :lost)
+    == (old self).matches_or_beats(target, look_of(pass, patch.hits[at], patch.cloud(at)))
+  claim if result is :lost {
+    identical(self, old self)
+  } else {
+    @shows_hit(target, pass, patch, at)
+  }
+
+  claim (result is :cleared) == ((old self).is_cloudy(target) and @is_clear(target))
   claim every cell in 0..@cell_count() { cell == target or @keeps(old self, cell) }
-  claim if result and not (old self).names(target, pass.id) {
+  claim if result is not :lost and not (old self).names(target, pass.id) {
     @cells_of(pass.id) == (old self).cells_of(pass.id) + 1
   }
 
   (hit, cloud) = (patch.hits[at], patch.cloud(at))
   offered = Look { id: pass.id, time: pass.time, angle: hit.angle, is_cloudy: cloud.is_cloudy }
-  if @look(hit.cell) is some(held) and not offered.beats(held) { return false }
+  before = @look(hit.cell)
+  if before is some(held) and not offered.beats(held) { return :lost }
 
   newest = u32.of(@stamps.size - 1) else too_many_passes()
   @holders[hit.cell] = Holder { pass: newest, angle: hit.angle }
@@ -335,7 +343,7 @@ fn Composite.offer_hit(edit self, pass: Pass, patch: Patch, at: Size) -> Bool {
     cell => @names(cell, pass.id),
     cell => (old self).names(cell, pass.id),
   )
-  true
+  if before?.is_cloudy == true and not cloud.is_cloudy { :cleared } else { :won }
 }
 
 pub fn too_many_passes() -> never { panic("a map can't hold more than 2^32 passes") }

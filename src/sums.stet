@@ -26,7 +26,8 @@ pub type Sums {
 pub spec fn Sums.is_from(self, scene: Scene) -> Bool {
   @cells.is_inside(scene.grid.window())
     and @means.is_from(scene)
-    and (if @cloud is some(cloud) { cloud.is_from(scene) } else { scene.screen is none })
+    and @cloud?.is_from(scene) != false
+    and (@cloud is none) == (scene.screen is none)
     and every slot, heaviest in @heaviest {
       cell = scene.cell_of(@cells, slot)
       heaviest.weight == 0.0 or heaviest.weight == scene.weight(heaviest.pixel, cell)
@@ -87,12 +88,26 @@ pub fn Sums.add_block(edit self, scene: Scene, pixels: Window) {
       }
 
       ellipse = scene.ellipse(row, column) else continue
-      @add_pixel(scene, scene.pass.window().index(row, column), ellipse)
+      pixel = scene.pass.window().index(row, column)
+
+      // Each call is inlined, so a map with no screen gets an inner loop that never asks about one.
+      if @cloud is none {
+        @add_pixel(scene, pixel, ellipse, is_screened: false)
+      } else {
+        @add_pixel(scene, pixel, ellipse, is_screened: true)
+      }
     }
   }
 }
 
-inline fn Sums.add_pixel(edit self, scene: Scene, pixel: Size, ellipse: Ellipse) {
+inline fn Sums.add_pixel(
+  edit self,
+  scene: Scene,
+  pixel: Size,
+  ellipse: Ellipse,
+  is_screened: Bool,
+) {
+  proved require is_screened == (scene.screen is not none)
   proved require @is_from(scene), identical(scene.placed(pixel), some(ellipse))
 
   claim never panics
@@ -113,12 +128,20 @@ inline fn Sums.add_pixel(edit self, scene: Scene, pixel: Size, ellipse: Ellipse)
         }
       }
 
-      @add_weight(scene, pixel, @cells.index(row, column), ellipse.weight(row, column))
+      @add_weight(scene, pixel, @cells.index(row, column), ellipse.weight(row, column), is_screened)
     }
   }
 }
 
-inline fn Sums.add_weight(edit self, scene: Scene, pixel: Size, slot: Size, weight: F64) {
+inline fn Sums.add_weight(
+  edit self,
+  scene: Scene,
+  pixel: Size,
+  slot: Size,
+  weight: F64,
+  is_screened: Bool,
+) {
+  proved require is_screened == (scene.screen is not none)
   proved require @is_from(scene), slot < @heaviest.size
   proved require weight == scene.weight(pixel, scene.cell_of(@cells, slot))
 
@@ -135,7 +158,7 @@ inline fn Sums.add_weight(edit self, scene: Scene, pixel: Size, slot: Size, weig
 
   if weight > @heaviest[slot].weight { @heaviest[slot] = Heaviest { weight, pixel } }
   @means.add(scene, pixel, slot, weight)
-  if edit @cloud is some(cloud) { cloud.add(scene, pixel, slot, weight) }
+  if is_screened and edit @cloud is some(cloud) { cloud.add(scene, pixel, slot, weight) }
 }
 
 pub fn Sums.into_patch(self, scene: Scene) -> Patch {
