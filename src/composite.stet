@@ -293,7 +293,10 @@ pub fn Composite.overlay(edit self, pass: Pass, patches: [Patch]) -> Gains {
         }
       }
 
+      spec (before, target) = (self, patch.hits[at].cell)
+      prove @keeps(old self, target)
       outcome = @offer_hit(pass, patch, at)
+      proof one_cell_is_cleared(self, before, old self, target)
       if outcome is not :lost { won += 1 }
       if outcome is :cleared { cleared += 1 }
     }
@@ -344,6 +347,22 @@ fn Composite.offer_hit(edit self, pass: Pass, patch: Patch, at: Size) -> Outcome
     cell => (old self).names(cell, pass.id),
   )
   if before?.is_cloudy == true and not cloud.is_cloudy { :cleared } else { :won }
+}
+
+// If one cell changes for the first time since `start`, only it can add to the count.
+proof fn one_cell_is_cleared(after: Composite, before: Composite, start: Composite, target: Size) {
+  require after.has_shape_of(before), before.keeps(start, target)
+  require every cell in 0..after.cell_count() { cell == target or after.keeps(before, cell) }
+
+  claim after.cells_cleared(start)
+    == before.cells_cleared(start) + Int(before.is_cloudy(target) and after.is_clear(target))
+
+  count_differs_at(
+    range_list(0, after.cell_count()),
+    target,
+    cell => start.is_cloudy(cell) and after.is_clear(cell),
+    cell => start.is_cloudy(cell) and before.is_clear(cell),
+  )
 }
 
 pub fn too_many_passes() -> never { panic("a map can't hold more than 2^32 passes") }

@@ -9,8 +9,8 @@ pub fn Share.new() -> Share { Share { cloudy: 0.0, clear: 0.0 } }
 
 // Whether it only has weight of a kind if a pixel of that kind reaches the cell.
 pub spec fn Share.is_from(self, scene: Scene, cell: Int) -> Bool {
-  (@cloudy == 0.0 or scene.has_cloudy_pixel(cell))
-    and (@clear == 0.0 or scene.has_clear_pixel(cell))
+  (not @has_weight(is_cloudy: true) or scene.has_cloudy_pixel(cell))
+    and (not @has_weight(is_cloudy: false) or scene.has_clear_pixel(cell))
 }
 
 pub spec fn Share.has_weight(self, is_cloudy: Bool) -> Bool {
@@ -19,6 +19,10 @@ pub spec fn Share.has_weight(self, is_cloudy: Bool) -> Bool {
 
 pub inline fn Share.add(edit self, is_cloudy: Bool, weight: F64) {
   proved require weight > 0.0
+
+  claim every kind: Bool {
+    @has_weight(kind) == (kind == is_cloudy or (old self).has_weight(kind))
+  }
 
   if is_cloudy { @cloudy += weight } else { @clear += weight }
 }

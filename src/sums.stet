@@ -2,7 +2,7 @@
 
 import ./cloud_sums { CloudSums }
 import ./counting { count_before, count_ends, count_steps }
-import ./coverage { Cloud, Hit, Patch }
+import ./coverage { Cloud, Hit, Patch, is_right_brightness }
 import ./grid { Ellipse }
 import ./means { Means, max_tile_side }
 import ./scene { Scene }
@@ -91,7 +91,7 @@ pub fn Sums.add_block(edit self, scene: Scene, pixels: Window) {
       pixel = scene.pass.window().index(row, column)
 
       // Each call is inlined, so a map with no screen gets an inner loop that never asks about one.
-      if @cloud is none {
+      if scene.screen is none {
         @add_pixel(scene, pixel, ellipse, is_screened: false)
       } else {
         @add_pixel(scene, pixel, ellipse, is_screened: true)
@@ -223,5 +223,10 @@ inline fn Sums.add_hit(self, edit patch: Patch, scene: Scene, slot: Size, cell: 
   }
 
   means = if @cloud is some(cloud) and not is_cloudy { cloud.clear_means } else { @means }
-  for layer, edit values in patch.brightness { values.push(means.value(scene, slot, layer)) }
+  for layer, edit values in patch.brightness {
+    value = means.value(scene, slot, layer)
+    prove is_right_brightness(value, scene, layer, cell, is_cloudy)
+
+    values.push(value)
+  }
 }
