@@ -1,6 +1,8 @@
 // Resamples a scanning satellite's passes onto a polar grid.
 
-import ./src/composite { Composite, too_many_passes, won_cells_show_the_scene }
+import ./src/composite {
+  Composite, clear_looks_are_kept, too_many_passes, won_cells_show_the_scene,
+}
 import ./src/counting { add_up }
 import ./src/grid { Grid }
 import ./src/pass { Array, Pass, beyond_horizon, in_degrees }
@@ -53,6 +55,14 @@ pub type Mosaic { grid: Grid, screen: Screen?, composite: Composite }
   claim @composite.cell_count() == @grid.columns * @grid.rows
   claim screen_fits(@screen, @composite.category_layers())
   claim @composite.is_screened() == (@screen is not none)
+
+  // A cell's flag always says whether it's cloudy. Without a screen, none is.
+  claim every cell in 0..@composite.cell_count() {
+    @composite.is_cloudy(cell)
+      == (@screen is some(screen)
+        and @composite.category_at(screen.layer, cell) is some(flag)
+        and screen.lists(flag))
+  }
 
 // Makes an empty map. Each pass that's added must have this many layers of each kind.
 export fn Mosaic.new(grid: Grid, brightness_layers: Size, category_layers: Size) -> Mosaic {
@@ -108,6 +118,13 @@ export fn Mosaic.add(edit self, pass: Pass) -> Report fails Problem {
       } else {
         @composite.keeps(old @composite, cell)
       }
+    }
+  }
+
+  // Cloud never hides ice that this pass or an earlier one saw.
+  claim if succeeds {
+    every cell in 0..@composite.cell_count() {
+      if (old @composite).is_clear(cell) or scene.sees_clear(cell) { @composite.is_clear(cell) }
     }
   }
 
@@ -202,6 +219,7 @@ export fn Mosaic.add(edit self, pass: Pass) -> Report fails Problem {
   proof {
     won_cells_show_the_scene(@composite, old @composite, scene, coverage.patches)
     pixels_reach_where_they_lie(scene)
+    clear_looks_are_kept(@composite, old @composite, scene, coverage.patches)
   }
 
   Report {

@@ -1,7 +1,7 @@
 // Keeps, for each cell, the best look that any pass has had at it, and what that pass saw.
 
 import ./coverage {
-  Cloud, Hit, Patch, have_no_repeats, is_right_brightness, is_right_share, no_cloud,
+  Cloud, Hit, Patch, are_right, have_no_repeats, is_right_brightness, is_right_share, no_cloud,
 }
 import ./pass { Angle, Pass }
 import ./scene { Scene }
@@ -387,6 +387,26 @@ pub proof fn won_cells_show_the_scene(
           after.shows_pixel(cell, scene, hit.pixel) and after.shows(cell, scene)
         }
       }
+    }
+  }
+}
+
+pub proof fn clear_looks_are_kept(
+  after: Composite,
+  before: Composite,
+  scene: Scene,
+  patches: [Patch],
+) {
+  require after.draws_on(before, scene.pass, patches), after.misses_nothing(scene.pass, patches)
+  require are_right(patches, scene), after.cell_count() == scene.grid.cell_count()
+
+  claim every cell in 0..after.cell_count() {
+    if before.is_clear(cell) or scene.sees_clear(cell) { after.is_clear(cell) }
+  }
+
+  prove every patch in patches {
+    every at, hit in patch.hits {
+      if scene.sees_clear(hit.cell) { not patch.cloud(at).is_cloudy and after.is_clear(hit.cell) }
     }
   }
 }

@@ -25,6 +25,7 @@ pub fn Scene.new(pass: Pass, grid: Grid, screen: Screen? = none) -> Scene {
   claim never panics except [beyond_horizon]
   claim identical(result.pass, pass) and identical(result.grid, grid)
   claim identical(result.screen, screen)
+  claim identical(result.swath, Swath.new(pass, grid.projection))
 
   swath = Swath.new(pass, grid.projection)
   Scene { pass, grid, screen, swath, sweep_angles: pass.sweep_angles() }
@@ -119,6 +120,13 @@ pub spec fn Scene.is_heaviest(self, pixel: Int, cell: Int) -> Bool {
     and every other in 0..@pixel_count() { @weight(other, cell) <= @weight(pixel, cell) }
 }
 
+// Whether the pass reaches the cell, and no cloudy pixel weighs most there.
+pub spec fn Scene.sees_clear(self, cell: Int) -> Bool {
+  @is_reached(cell) and every pixel in 0..@pixel_count() {
+    if @is_heaviest(pixel, cell) { not @is_cloudy(pixel) }
+  }
+}
+
 // For each cell, whether a pixel reaches it.
 pub spec fn Scene.reached_cells(self) -> [Bool] {
   range_list(0, @grid.cell_count()).map(cell => @is_reached(cell))
@@ -179,6 +187,18 @@ pub inline fn Scene.is_cloudy(self, pixel: Size) -> Bool {
   claim never panics
 
   @screen is some(screen) and screen.lists(@pass.categories[screen.layer][pixel])
+}
+
+// A screen changes neither which pixels are skipped nor what any weighs, and so it leaves the same
+// cells empty and refuses the same passes.
+pub proof fn placing_ignores_cloud(pass: Pass, grid: Grid, screen: Screen?, pixel: Int, cell: Int) {
+  require pass.is_whole(), screen_fits(screen, pass.categories.size)
+
+  claim if Scene.new(pass, grid, screen) returns screened
+      and Scene.new(pass, grid) returns unscreened {
+    identical(screened.placed(pixel), unscreened.placed(pixel))
+      and screened.weight(pixel, cell) == unscreened.weight(pixel, cell)
+  }
 }
 
 // Whether `max_spacing` is in the range that the proofs about distance cover.
