@@ -294,7 +294,6 @@ pub fn Composite.overlay(edit self, pass: Pass, patches: [Patch]) -> Gains {
       }
 
       spec (before, target) = (self, patch.hits[at].cell)
-      prove @keeps(old self, target)
       outcome = @offer_hit(pass, patch, at)
       proof one_cell_is_cleared(self, before, old self, target)
       if outcome is not :lost { won += 1 }

@@ -66,23 +66,6 @@ pub inline fn Means.add(edit self, scene: Scene, pixel: Size, slot: Size, weight
   }
 
   for layer, readings in scene.pass.brightness {
-    invariant every at in 0..@cells.area() {
-      every other in 0..@layers {
-        identical(@mean(at, other), (old self).mean(at, other))
-          or (at == slot and other < layer and not @mean(at, other).is_empty())
-      }
-    }
-
-    invariant every other in 0..@layers {
-      @mean(slot, other).is_from(scene, other, cell, @with_cloud)
-    }
-
-    invariant every other in 0..layer {
-      if scene.reading(other, pixel, cell, @with_cloud) is not none {
-        not @mean(slot, other).is_empty()
-      }
-    }
-
     if not readings[pixel].is_finite() { continue }
     prove scene.reading(layer, pixel, cell, @with_cloud) == readings[pixel]
     @means[slot * @layers + layer].add(readings[pixel], weight)

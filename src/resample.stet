@@ -94,8 +94,6 @@ fn resample_tile(scene: Scene, tile: Window, blocks: [Block], reaching: [Size]) 
   claim never panics
   claim result.is_right(scene) and result.fills(tile, scene)
 
-  proof unfold has_all_reaching(reaching, blocks, scene, tile)
-
   // A pixel whose block isn't listed can't reach the tile, so it's safe to leave out.
   prove every pixel in 0..scene.pixel_count() {
     scene.stays_out(pixel, tile) or reaching.has(block_of(scene, pixel))
@@ -103,16 +101,13 @@ fn resample_tile(scene: Scene, tile: Window, blocks: [Block], reaching: [Size]) 
 
   if reaching.is_empty() {
     // So this tile adds nothing to the count of covered cells.
-    prove count_in(grid, scene.reached_cells(), tile) == 0 by {
-      unfold count_in(grid, scene.reached_cells(), tile)
-    }
+    prove count_in(grid, scene.reached_cells(), tile) == 0
 
     return Patch.empty(scene.pass.brightness.size)
   }
 
   var sums = Sums.new(scene, tile)
   for done, at in reaching {
-    invariant sums.cells == tile and sums.is_from(scene)
     invariant every pixel in 0..scene.pixel_count() {
       if scene.stays_out(pixel, tile) or reaching[..done].has(block_of(scene, pixel)) {
         sums.has_added(scene, pixel)
