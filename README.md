@@ -1,5 +1,5 @@
 # swaths
-A library for Rust that resamples a scanning satellite's passes onto a polar grid. It estimates each pixel's footprint from its neighbors, and spreads it over the grid by elliptical weighting. Where passes overlap, the one looking most nearly straight down wins, and a tie goes to the newer. Each cell records which pass supplied it.
+A library for Rust that resamples a scanning satellite's passes onto a polar grid. It estimates each pixel's footprint from its neighbors, and spreads it over the grid by elliptical weighting. Where passes overlap, the one looking most nearly straight down wins, and a tie goes to the newer. With a cloud screen, a clear view beats a cloudy one first. Each cell records which pass supplied it.
 
 Grids are polar stereographic or equal-area (EASE-Grid), around either pole.
 
@@ -8,6 +8,8 @@ Build the crate, and run the small batch job in hosts/rust. It simulates five MO
 
     stet build --lib rust swaths.stet -o dist/rust
     cargo run --release --manifest-path hosts/rust/Cargo.toml -- dist/ice.ppm
+
+Add `--screen-clouds` to screen its simulated clouds, and print how many cells each pass cleared.
 
 On four cores, a pass of 9 million pixels takes about a second on a 1 km grid of 31 million cells, and the job peaks at 1.7 GB. One of 145 million pixels takes 7 to 10 seconds and 5.7 GB on a 500 m grid.
 
@@ -69,18 +71,44 @@ fn main() -> Result<(), Box<dyn std::error::Error>> {
 - Categories are bytes. Pass wider flags as several layers, which all come from the same pixel.
 - `borrowed::mosaic_add` takes slices in place of `Vec`s. `cargo doc` describes every field and error.
 
+### Screen out clouds
+To let a clear view beat a cloudy one, name one of the map's category layers, and the values in it that mean cloud. Then add passes as before.
+
+```rust
+let screen = stet_swaths::CloudScreen { layer: 0, values: vec![3, 4] };
+let mut mosaic = Mosaic::screened(&grid, 1, 1, &screen)?;
+for pass in &passes {
+    println!("{} cloudy cells are now clear", mosaic.add(pass)?.cleared_cells);
+}
+
+// From 0 to 1, and NaN where the cell is empty.
+let shares = mosaic.cloud_shares()?;
+```
+
+- A pass's look at a cell is clear or cloudy as is the pixel that weighs most there, so the cell's flag says which. A clear look beats a cloudy one, whatever their angles and times.
+- A clear cell's brightness is the mean of its clear pixels alone, and is NaN in a layer where none of them has a reading. A cloudy cell is as it would be with no screen.
+- **On a coarse grid, a clear cell may be mostly cloud.** Its share says how much of the weight there is that of cloudy pixels. The share plays no part in who wins.
+- Without a screen, each filled cell's share is 0, and nothing is cleared.
+
 ## What's proved
 A pixel *reaches* a cell if its weight there is above zero.
 
 **Which pass supplies a cell**
 - A new map is empty. Adding a pass either leaves a cell alone, or gives it that pass's id and all of that pass's layers. No cell goes blank again.
-- Each cell goes to the smallest viewing angle, then the newest pass, and then the highest id.
+- Each cell goes to a clear look before a cloudy one, then to the smallest viewing angle, then the newest pass, and then the highest id.
 - A pass competes for every cell that one of its pixels reaches, and changes no other.
 
 **What a cell holds**
 - Its categories and its viewing angle are those of one pixel, which weighs as much there as any of that pass's. A zenith angle that you gave is only rounded, to 0.01°.
-- Its brightness lies between two readings that reach it, and is NaN just when none does. That holds because each mean is clamped to its readings' range. That it's the weighted mean is only tested.
-- An empty cell has no category, and its brightness and angle are NaN.
+- Its brightness lies between two readings that reach it, and is NaN just when none does. In a clear cell, only clear pixels' readings count. That holds because each mean is clamped to its readings' range. That it's the weighted mean is only tested.
+- An empty cell has no category, and its brightness, angle and cloud share are NaN.
+
+**Cloud**
+- A cell is cloudy just when its flag is one that the screen lists. Without a screen none is, and each filled cell's share is 0.
+- A cell that a pass saw clear is clear from then on. A pass sees it clear if it reaches it, and no cloudy pixel weighs most there.
+- A clear cell's brightness lies between two readings of clear pixels that reach it. That cloudy readings can't move it within that range is only tested.
+- A cell's share is exactly 0 if none of its pass's cloudy pixels reaches it, exactly 1 if no clear one does, and never below 0 or above 1. Its value in between is only tested, as is that it isn't NaN there.
+- A screen changes neither which pixels are skipped nor what any weighs, and so leaves the same cells empty.
 
 **Where ice is drawn**
 - A pixel is skipped just when the rules in NOTES.md say so, as they do for a stray scan.
@@ -91,8 +119,8 @@ The last two cover every grid that's accepted, and a `max_spacing` from 1 m to a
 
 **Refusals and reports**
 - A pass is refused just when its id is taken, its layers or arrays don't fit, or it has readings and all of them were skipped, unless it has positions and they all lie off the grid. The reason that's given is true, and the map is unchanged.
-- The ids that are taken are just those of the passes that were accepted. The grid never changes.
-- The three counts in a `Report` are exact.
+- The ids that are taken are just those of the passes that were accepted. The grid and the screen never change.
+- The four counts in a `Report` are exact.
 - Reading a layer that exists never panics. Nor does adding a pass, unless the map already has 2³² passes, or a sweep's angle comes out outside 0 to 90°, which only a test rules out.
 
 **Where the proofs stop.** They take as given where the projection puts a latitude and longitude, and what angle a sweep has at each column. They use the code's own tests for a missing reading or angle, and its own formula for the distance between two pixels. Of the formula for a weight, they show only what "Where ice is drawn" says. They use its test for whether a position lies on the grid too, and assume that resampling comes to an end. They say nothing of a call that runs out of memory, which can lose the map, or of the conversions to and from Rust. And no proof can tell whether a position is true: rule 4 in NOTES.md says which wrong ones get through.
@@ -100,10 +128,11 @@ The last two cover every grid that's accepted, and a `max_spacing` from 1 m to a
 ## What's only tested
 - The projections, against published examples from Snyder, EPSG and NSIDC.
 - A sweep's angles, by examples and at the widest sweeps that are allowed.
-- Which readings and angles are missing, the shapes of footprints, the weights and the means, by examples and against a slow, plain resampler on damaged passes around both poles.
+- Which readings and angles are missing, the shapes of footprints, the weights, the means and the cloud shares, by examples and against a slow, plain resampler on damaged passes around both poles.
+- That a cloudy cell is bit for bit what it would be with no screen, that changing cloudy pixels' readings changes no clear cell, and that a tie in weight goes as it would with no screen.
 - Which positions lie on the grid, at its edges, and that a sound pass is accepted anywhere on Earth.
 - That a swath has no holes between its pixels, and that the size of the tiles and the number of cores make no difference.
-- The whole library from Rust, on simulated orbits over both poles whose winners are known from their geometry. That includes a scan that's moved whole, times that are under a microsecond apart, and threads that share a map. It hasn't been run on real satellite data.
+- The whole library from Rust, on simulated orbits over both poles whose winners are known from their geometry. That includes a scan that's moved whole, times that are under a microsecond apart, a day of passes on a screened map, and threads that share a map. It hasn't been run on real satellite data.
 
 ## What's checked at run time
-The ranges of arguments, such as a grid's size, a sweep's width and a layer's number, are checked on every call, and reach Rust as errors. So do the two panics above.
+The ranges of arguments, such as a grid's size, a sweep's width and the number of a layer that's read or screened, are checked on every call, and reach Rust as errors. So do the two panics above.
