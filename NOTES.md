@@ -1,12 +1,12 @@
 # Notes
 
 ## Open questions
-None.
+1. What should reading the passes as bytes give when more than 255 passes hold cells? A byte can't number them all, and the ticket doesn't say. For now that read is refused, and says how many there are, since any bytes would name a wrong pass or mark a filled cell empty. Passes can still be added, and every other way of reading still works.
 
 ## Rules that must always hold
 1. Each cell names exactly one pass or is marked empty, and all of its layers come from that pass.
 2. Where passes overlap, the one looking most nearly straight down wins, and a tie goes to the newer, whatever order they were added in. The one exception is on a map with a cloud screen, where a clear look beats a cloudy one, and this rule decides between two of a kind.
-3. A category layer only ever holds values that were in the input.
+3. A category layer only ever holds values that were in the input. When it's read as bytes, only its empty cells get the caller's fill value.
 4. Ice is drawn where it was seen: a pass leaves no holes between evenly spaced pixels that it places. It paints nothing far from its pixels, even if a position here and there is corrupt, or a whole scan's are. But wrong positions that agree with their neighbors can look just like real ones, and are then painted where they say, with nothing reported. That happens to:
    - a pixel that's off by less than about `max_spacing`, or a scan or part of one that's off by less than about `rows_per_scan` times that;
    - two or more scans in a row that are wrong together;
@@ -16,6 +16,9 @@ None.
 7. On a screened map, a cell is cloudy only if no pass saw it clear, whatever order they were added in.
 8. No cloudy pixel's reading ever affects a clear cell's brightness.
 9. A screen leaves the same cells empty, and a cloudy cell has the pass, angle, brightness and categories that it would have without one.
+10. The bytes and the legend are the same whatever order the passes were added in.
+11. Each count in the legend is the number of cells that have that entry's byte.
+12. Reading never changes the map.
 
 ## Other rules
 - Each pass gives either its altitude and how far its mirror sweeps, or a zenith angle for each pixel.
@@ -42,3 +45,9 @@ None.
 - In a clear cell, each layer is the weighted mean of the clear pixels alone, and is NaN if none of them has a reading in it. A cloudy cell averages all the pixels that reach it.
 - A cell's cloud share is the weight there of its pass's cloudy pixels, over the weight of all that pass's pixels that reach it, whichever layers they have readings in. It's exactly 0 where no cloudy pixel reaches, exactly 1 where no clear one does, and NaN in an empty cell. It's a 32-bit float, so a very faint pixel can be lost in its rounding. It plays no part in who wins.
 - A report's cleared cells are those that were cloudy, and now hold the pass's clear look. Cells that were empty don't count.
+
+### Reading as bytes
+- The legend lists just the passes that hold a cell now: the oldest first, and of two with the same time, the lower id. Its times are the map's, rounded down to a whole microsecond.
+- A cell's byte is its pass's place in the legend, counted from 1, or 0 if it's empty.
+- Only the passes in the legend count toward the 255, so a map that was refused can be read again once later passes have displaced enough of them.
+- Any byte may be the fill value, even one that a filled cell has. A category layer that the map lacks is refused.
