@@ -314,6 +314,17 @@ export fn Mosaic.categories(self, layer: Size) -> List<u8?> {
   List.filled_by(@composite.cell_count(), cell => @composite.category_at(layer, cell))
 }
 
+// The same values as `categories`, but with `fill` where the cell is empty.
+export fn Mosaic.category_bytes(self, layer: Size, fill: u8) -> List<u8> {
+  require layer < @composite.category_layers(), "there's no such layer of categories"
+
+  claim never panics
+  claim result.size == @composite.cell_count()
+  claim every cell, byte in result { byte == (@categories(layer)[cell] else fill) }
+
+  List.filled_by(@composite.cell_count(), cell => @composite.category_at(layer, cell) else fill)
+}
+
 // How much of each cell's weight is that of cloudy pixels, among those of its pass that reach it.
 // It runs from 0 to 1, and is NaN where the cell is empty. Without a screen, no pixel is cloudy.
 export fn Mosaic.cloud_shares(self) -> List<F32> {

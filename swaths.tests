@@ -495,3 +495,35 @@ test "a tie in weight between a clear pixel and a cloudy one goes as it does wit
   shares = mosaic.cloud_shares().filter(share => not share.is_nan())
   expect not shares.is_empty() and shares.all(share => share == 0.5)
 }
+
+// A byte for each cell of the README's grid: these in the eight cells, and `elsewhere` in the rest.
+fn arctic_bytes(eight: [u8; 8], elsewhere: u8) -> List<u8> {
+  var bytes = List.filled(136_192, elsewhere)
+  for at, cell in eight_cells { bytes[cell] = eight[at] }
+  bytes
+}
+
+test "as bytes, a layer has its flags in the filled cells, and the fill value in the rest" {
+  var mosaic = arctic_map([])
+  expect mosaic.category_bytes(0, 255) == List.filled(136_192, u8(255))
+
+  _ = mosaic.add_sample(cloud)
+  _ = mosaic.add_sample(mixed)
+  expect mosaic.category_bytes(0, 200) == arctic_bytes([4, 4, 1, 4, 0, 1, 0, 0], elsewhere: 200)
+
+  _ = mosaic.add_sample(clear)
+  expect mosaic.category_bytes(0, 200) == arctic_bytes([1, 1, 1, 1, 0, 1, 0, 0], elsewhere: 200)
+}
+
+test "the fill value may be one that filled cells have" {
+  expect arctic_map([cloud, mixed]).category_bytes(0, 0)
+    == arctic_bytes([4, 4, 1, 4, 0, 1, 0, 0], elsewhere: 0)
+}
+
+test "each category layer is read as its own bytes" {
+  var mosaic = Mosaic.new(arctic_grid, 1, 2)
+  categories = [cloud.flags[..], clear.flags[..]]
+  _ = cloud.lend(pass => mosaic.add(Pass { ..pass, categories }))
+  expect mosaic.category_bytes(0, 255) == arctic_bytes([4; 8], elsewhere: 255)
+  expect mosaic.category_bytes(1, 255) == arctic_bytes([1; 8], elsewhere: 255)
+}

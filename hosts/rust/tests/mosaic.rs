@@ -271,3 +271,15 @@ fn threads_that_share_a_screened_mosaic_get_the_same_map_in_any_order() {
     let in_order = screened_mosaic_of(&grid, &passes);
     assert!(contents(&shared.into_inner().unwrap()) == contents(&in_order));
 }
+
+#[test]
+fn a_layer_that_the_map_lacks_is_refused_as_bytes() {
+    let read = |category_layers, layer| {
+        Mosaic::new(&arctic_grid(10), 1, category_layers).unwrap().category_bytes(layer, 255)
+    };
+    assert_eq!(read(2, 1).unwrap(), [255; 100]);
+    let screened = screened_mosaic_of(&arctic_grid(10), &[]);
+    for refused in [screened.category_bytes(1, 255), read(1, 1), read(0, 0)] {
+        assert!(refused.unwrap_err().to_string().contains("there's no such layer of categories"));
+    }
+}
