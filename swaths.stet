@@ -1,7 +1,8 @@
 // Resamples a scanning satellite's passes onto a polar grid.
 
 import ./src/composite {
-  Composite, clear_looks_are_kept, too_many_passes, won_cells_show_the_scene,
+  Composite, SourceBytes, TooManySources, clear_looks_are_kept, too_many_passes,
+  won_cells_show_the_scene,
 }
 import ./src/counting { add_up }
 import ./src/grid { Grid }
@@ -268,6 +269,12 @@ export fn Mosaic.sources(self) -> List<Int?> {
   claim every cell, source in result { source == @composite.look(cell)?.id }
 
   List.filled_by(@composite.cell_count(), cell => @composite.look(cell)?.id)
+}
+
+// The pass that supplied each cell as one byte, with a legend that says which pass each byte names.
+// A pass's number may change when another is added. It's refused if over 255 passes hold cells.
+export fn Mosaic.source_bytes(self) -> SourceBytes fails TooManySources {
+  @composite.source_bytes()
 }
 
 // How far from the zenith each cell's pass was, in degrees, or NaN where the cell is empty.

@@ -1,4 +1,5 @@
 import random
+import ./src/composite { LegendEntry }
 import ./src/grid { CellSize }
 import ./src/pass { Scanner }
 import ./src/projection { Length, Method, Pole, Projection, wgs84 }
@@ -526,4 +527,109 @@ test "each category layer is read as its own bytes" {
   _ = cloud.lend(pass => mosaic.add(Pass { ..pass, categories }))
   expect mosaic.category_bytes(0, 255) == arctic_bytes([4; 8], elsewhere: 255)
   expect mosaic.category_bytes(1, 255) == arctic_bytes([1; 8], elsewhere: 255)
+}
+
+fn entry_of(id: Int, seconds: Int, cells: Int) -> LegendEntry {
+  LegendEntry { id, time: Moment.from_seconds(seconds), cells }
+}
+
+// The three are the cells where Mixed is cloudy, and the five are those where it's clear.
+fn arctic_sources(three: u8, five: u8, legend: [LegendEntry]) -> SourceBytes {
+  bytes = arctic_bytes([three, three, five, three, five, five, five, five], elsewhere: 0)
+  SourceBytes { bytes, legend }
+}
+
+test "a new map has an empty legend, and every cell's byte is 0" {
+  expect arctic_map([]).source_bytes()
+    == SourceBytes { bytes: List.filled(136_192, u8(0)), legend: [] }
+}
+
+test "a pass that won nothing isn't in the legend" {
+  var mosaic = Mosaic.new(arctic_grid, 1, 1)
+  for sample in [cloud, clear, mixed] { _ = mosaic.add_sample(sample) }
+  expect mosaic.source_bytes() == arctic_sources(three: 1, five: 1, legend: [entry_of(1, 200, 8)])
+  expect mosaic.category_bytes(0, 255) == arctic_bytes([4; 8], elsewhere: 255)
+}
+
+test "the legend lists the oldest pass first, and reading again gives the same" {
+  mosaic = arctic_map([cloud, mixed])
+  for _ in 0..2 {
+    expect mosaic.source_bytes()
+      == arctic_sources(three: 1, five: 2, legend: [entry_of(1, 200, 3), entry_of(3, 300, 5)])
+    expect mosaic.category_bytes(0, 200) == arctic_bytes([4, 4, 1, 4, 0, 1, 0, 0], elsewhere: 200)
+  }
+}
+
+test "a pass that has lost all its cells leaves the legend, in any order" {
+  var samples = [cloud, mixed, clear]
+  samples.swap(0, each(0..3))
+  samples.swap(1, each(1..3))
+  var mosaic = arctic_map(samples[..2])
+  _ = mosaic.source_bytes()
+  _ = mosaic.add_sample(samples[2])
+
+  expect mosaic.source_bytes()
+    == arctic_sources(three: 1, five: 2, legend: [entry_of(2, 100, 3), entry_of(3, 300, 5)])
+  expect mosaic.category_bytes(0, 200) == arctic_bytes([1, 1, 1, 1, 0, 1, 0, 0], elsewhere: 200)
+}
+
+test "of two passes with the same time, the lower id is listed first" {
+  mosaic = arctic_map([
+    Sample { ..cloud, id: 5_000_000_000 },
+    Sample { ..mixed, id: -7, time: cloud.time },
+  ])
+
+  legend = [entry_of(-7, 200, 5), entry_of(5_000_000_000, 200, 3)]
+  expect mosaic.source_bytes() == arctic_sources(three: 2, five: 1, legend: legend)
+}
+
+test "a pass that has no readings, or is refused, isn't in the legend" {
+  var mosaic = arctic_map([cloud, Sample { ..clear, brightness: [List.filled(4, F32.nan())] }])
+  expect mosaic.add_sample(Sample { ..mixed, id: 1 }) fails :duplicate_id(1)
+  expect mosaic.source_bytes() == arctic_sources(three: 1, five: 1, legend: [entry_of(1, 200, 8)])
+}
+
+test "a map with no category layers has a legend" {
+  var mosaic = Mosaic.new(arctic_grid, 1, 0)
+  _ = cloud.lend(pass => mosaic.add(Pass { ..pass, categories: [] }))
+  expect mosaic.source_bytes() == arctic_sources(three: 1, five: 1, legend: [entry_of(1, 200, 8)])
+}
+
+// A small pass that lies far from those with other ids, from 0 to 319.
+fn lone_pass(id: Size) -> Sample {
+  (latitude, longitude) = (F32(66 + 2 * (id / 40)), F32(9 * (id % 40)))
+  Sample {
+    ..cloud,
+    id,
+    latitudes: [latitude, latitude, latitude + 0.2, latitude + 0.2],
+    longitudes: [longitude, longitude + 0.5, longitude, longitude + 0.5],
+  }
+}
+
+test "255 passes can be numbered, and a 256th is refused only while they all hold cells" {
+  var mosaic = arctic_map(List.filled_by(255, id => lone_pass(id)))
+  full = mosaic.source_bytes()
+  expect full.legend.map(entry => entry.id) == List.filled_by(255, id => id)
+  expect full.bytes
+    == mosaic.sources().map(source => if source is some(id) { u8(id + 1) } else { 0 })
+
+  // A pass that takes all of another's cells takes its place among the 255.
+  expect mosaic.add_sample(Sample { ..lone_pass(0), id: 1000 }).won_cells == full.legend[0].cells
+  expect mosaic.source_bytes().legend.last()?.id == 1000
+
+  won = mosaic.add_sample(lone_pass(255)).won_cells
+  expect mosaic.source_bytes() fails TooManySources { passes: 256 }
+  expect won > 0 and mosaic.sources().count(source => source == 255) == won
+  expect mosaic.category_bytes(0, 9) == mosaic.categories(0).map(flag => flag else 9)
+
+  // This one has two scans, which displace two passes.
+  (first, second) = (lone_pass(1), lone_pass(255))
+  _ = mosaic.add_sample(Sample {
+    ..four_pixels(1001, 200, 5.0, [228.0; 8], [4; 8]),
+    latitudes: first.latitudes + second.latitudes,
+    longitudes: first.longitudes + second.longitudes,
+    angles: first.angles + second.angles,
+  })
+
+  expect mosaic.source_bytes().legend.size == 255
 }

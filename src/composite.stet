@@ -1,5 +1,7 @@
 // Keeps, for each cell, the best look that any pass has had at it, and what that pass saw.
 
+part legend
+
 import ./coverage {
   Cloud, Hit, Patch, are_right, have_no_repeats, is_right_brightness, is_right_share, no_cloud,
 }
