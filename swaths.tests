@@ -633,3 +633,43 @@ test "255 passes can be numbered, and a 256th is refused only while they all hol
 
   expect mosaic.source_bytes().legend.size == 255
 }
+
+// What the bytes and the legend should be, worked out from the list of ids.
+fn renumber(sources: [Int?], samples: [Sample]) -> SourceBytes {
+  var expected = SourceBytes { bytes: List.filled(sources.size, u8(0)), legend: [] }
+  for sample in samples.sorted_by(sample => sample.id).sorted_by(sample => sample.time) {
+    cells = sources.count(source => source == sample.id)
+    if cells == 0 { continue }
+
+    expected.legend.push(LegendEntry { id: sample.id, time: sample.time, cells })
+    for cell, source in sources {
+      if source == sample.id { expected.bytes[cell] = u8(expected.legend.size) }
+    }
+  }
+
+  expected
+}
+
+test "after each pass the bytes agree with the lists, and neither order nor reading changes them" (
+  plans: [(Few, Few, u16); 5],
+  is_screened: Bool,
+  fill: u8,
+  seed: u16,
+) {
+  var samples = List.filled_by(5, id => patchy_pass(id, plans[id].0, plans[id].1, plans[id].2))
+  unread = if is_screened { screened_mosaic_of(samples) } else { mosaic_of(samples) }
+
+  var rng = random.new(seed)
+  rng.shuffle(edit samples)
+  var mosaic = if is_screened { screened_mosaic_of([]) } else { mosaic_of([]) }
+  for sample in samples {
+    _ = mosaic.add_sample(sample)
+    image = mosaic.source_bytes()
+    expect image == renumber(mosaic.sources(), samples)
+    expect image.legend.sum(entry => entry.cells) == image.bytes.count(byte => byte != 0)
+    expect mosaic.category_bytes(0, fill) == mosaic.categories(0).map(flag => flag else fill)
+  }
+
+  expect mosaic.cells() == unread.cells() and mosaic.source_bytes() == unread.source_bytes()
+  expect mosaic.category_bytes(0, fill) == unread.category_bytes(0, fill)
+}

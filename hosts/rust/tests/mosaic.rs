@@ -3,7 +3,8 @@ use ice_map::satellite::{degrees_off_track, receive, CLOUD, ICE, WATER};
 use std::time::{Duration, UNIX_EPOCH};
 use stet_swaths::borrowed::{mosaic_add, PassRef, ViewRef};
 use stet_swaths::{
-    stet, Array, CloudScreen, Grid, Mosaic, Pass, Pole, Problem, Projection, Sweep, View,
+    stet, Array, CloudScreen, Grid, LegendEntry, Mosaic, Pass, Pole, Problem, Projection, Scanner,
+    Sweep, View,
 };
 
 fn mosaic_of(grid: &Grid, passes: &[Pass]) -> Mosaic {
@@ -19,7 +20,8 @@ fn contents(mosaic: &Mosaic) -> impl PartialEq {
     let bits = |layer: Vec<f32>| layer.into_iter().map(f32::to_bits).collect::<Vec<_>>();
     let floats = (bits(mosaic.brightness(0).unwrap()), bits(mosaic.view_angles().unwrap()));
     let shares = bits(mosaic.cloud_shares().unwrap());
-    (mosaic.sources().unwrap(), mosaic.categories(0).unwrap(), floats, shares)
+    let bytes = (mosaic.source_bytes().unwrap(), mosaic.category_bytes(0, 255).unwrap());
+    (mosaic.sources().unwrap(), mosaic.categories(0).unwrap(), floats, shares, bytes)
 }
 
 fn cell_at(grid: &Grid, latitude: f64, longitude: f64) -> usize {
@@ -282,4 +284,73 @@ fn a_layer_that_the_map_lacks_is_refused_as_bytes() {
     for refused in [screened.category_bytes(1, 255), read(1, 1), read(0, 0)] {
         assert!(refused.unwrap_err().to_string().contains("there's no such layer of categories"));
     }
+}
+
+/// Four pixels that cover a few cells of a 25 km grid, far from those of other places up to 319.
+fn small_pass(id: i64, place: u16) -> Pass {
+    let (latitude, longitude) = (f32::from(66 + 2 * (place / 40)), f32::from(9 * (place % 40)));
+    Pass {
+        id,
+        time: UNIX_EPOCH,
+        scanner: Scanner { columns: 2, rows_per_scan: 1, max_spacing: 50_000.0 },
+        view: View::ZenithAngles(vec![5.0; 4]),
+        latitudes: vec![latitude, latitude, latitude + 0.2, latitude + 0.2],
+        longitudes: vec![longitude, longitude + 0.5, longitude, longitude + 0.5],
+        brightness: vec![vec![250.0; 4]],
+        categories: vec![vec![ICE; 4]],
+    }
+}
+
+#[test]
+fn the_legend_gives_and_orders_times_in_whole_microseconds() {
+    let century = Duration::from_secs(100 * 365 * 86_400);
+    for start in [UNIX_EPOCH - century, UNIX_EPOCH, UNIX_EPOCH + 100 * century] {
+        let after = |nanoseconds| start + Duration::from_nanos(nanoseconds);
+        let mut mosaic = mosaic_of(&arctic_grid(224), &[]);
+        let mut add = |id, place, nanoseconds| {
+            let pass = Pass { time: after(nanoseconds), ..small_pass(id, place) };
+            mosaic.add(&pass).unwrap().won_cells
+        };
+        let cells = [add(i64::MIN, 0, 1999), add(i64::MAX, 1, 1), add(0, 2, 999)];
+        let legend = [
+            LegendEntry { id: 0, time: after(0), cells: cells[2] },
+            LegendEntry { id: i64::MAX, time: after(0), cells: cells[1] },
+            LegendEntry { id: i64::MIN, time: after(1000), cells: cells[0] },
+        ];
+        assert_eq!(mosaic.source_bytes().unwrap().legend, legend);
+    }
+}
+
+#[test]
+fn too_many_passes_for_a_byte_is_an_error_that_leaves_the_map_as_it_was() {
+    let passes: Vec<Pass> = (0..300).map(|place| small_pass(place.into(), place)).collect();
+    let mosaic = mosaic_of(&arctic_grid(224), &passes);
+    let before = mosaic.sources().unwrap();
+    let Err(stet::Error::Failed(refusal)) = mosaic.source_bytes() else { panic!("it was read") };
+    assert_eq!(refusal.to_string(), "300 passes hold cells, but a byte can only number 255");
+    assert!(mosaic.sources().unwrap() == before);
+}
+
+#[test]
+fn threads_can_read_the_1_km_grid_as_bytes_at_once() {
+    let passes = [3, 0, 4].map(|orbit| receive(orbit, 151));
+    let mosaic = screened_mosaic_of(&arctic_grid(5600), &passes);
+    let (sources, flags) = (mosaic.sources().unwrap(), mosaic.categories(0).unwrap());
+    let check = |fill| {
+        let image = mosaic.source_bytes().unwrap();
+        assert!(image.legend.iter().map(|entry| entry.id).eq([0, 3, 4]));
+        let id_of = |&byte| (byte > 0).then(|| image.legend[usize::from(byte) - 1].id);
+        assert!(image.bytes.iter().map(id_of).eq(sources.iter().copied()));
+        for (entry, number) in image.legend.iter().zip(1..) {
+            let cells = image.bytes.iter().filter(|&&byte| byte == number).count();
+            assert_eq!(entry.cells, cells as i64);
+        }
+        let bytes = mosaic.category_bytes(0, fill).unwrap();
+        assert!(bytes.into_iter().eq(flags.iter().map(|flag| flag.unwrap_or(fill))));
+    };
+    std::thread::scope(|scope| {
+        for fill in [0, CLOUD, 255] {
+            scope.spawn(move || check(fill));
+        }
+    });
 }
