@@ -274,6 +274,18 @@ export fn Mosaic.sources(self) -> List<Int?> {
 // The pass that supplied each cell as one byte, with a legend that says which pass each byte names.
 // A pass's number may change when another is added. It's refused if over 255 passes hold cells.
 export fn Mosaic.source_bytes(self) -> SourceBytes fails TooManySources {
+  claim never panics
+  claim fails == (@composite.source_count() > 255)
+  claim if fails TooManySources(refusal) { refusal.passes == @composite.source_count() }
+  claim if succeeds {
+    @composite.is_pictured_by(result) and result.counts_its_bytes()
+  }
+
+  // No cell is credited to the wrong pass, and none that's filled is published as empty.
+  claim if succeeds {
+    every cell, byte in result.bytes { result.legend.get(Int(byte) - 1)?.id == @sources()[cell] }
+  }
+
   @composite.source_bytes()
 }
 
