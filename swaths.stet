@@ -1,8 +1,8 @@
 // Resamples a scanning satellite's passes onto a polar grid.
 
 import ./src/composite {
-  Composite, SourceBytes, TooManySources, clear_looks_are_kept, too_many_passes,
-  won_cells_show_the_scene,
+  Composite, SourceBytes, TooManySources, clear_looks_are_kept, same_looks_give_the_same_image,
+  too_many_passes, won_cells_show_the_scene,
 }
 import ./src/counting { add_up }
 import ./src/grid { Grid }
@@ -355,4 +355,22 @@ export fn Mosaic.cloud_shares(self) -> List<F32> {
   }
 
   List.filled_by(@composite.cell_count(), cell => @composite.cloud_share_at(cell))
+}
+
+// Makes the real calls, to prove that two passes give the same bytes and legend in either order.
+pub fn order_makes_no_difference(start: Mosaic, first: Pass, second: Pass) -> Bool {
+  claim if succeeds { result }
+
+  var forward = copy start, backward = copy start
+  _ = forward.add(first)
+  _ = forward.add(second)
+  _ = backward.add(second)
+  _ = backward.add(first)
+  prove every cell in 0..start.composite.cell_count() {
+    forward.composite.look(cell) == backward.composite.look(cell)
+  }
+
+  (one, other) = (forward.source_bytes(), backward.source_bytes())
+  proof same_looks_give_the_same_image(forward.composite, backward.composite)
+  one == other
 }
