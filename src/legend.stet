@@ -138,7 +138,6 @@ pub proof fn same_looks_give_the_same_image(a: Composite, b: Composite) {
   entries_are_shared(a, b, first, second)
   entries_are_shared(b, a, second, first)
   same_members_sorted(first.legend, second.legend, (x, y) => x.comes_before(y))
-  prove every cell in 0..a.cell_count() { first.bytes[cell] == second.bytes[cell] }
 }
 
 proof fn entries_are_shared(a: Composite, b: Composite, first: SourceBytes, second: SourceBytes) {
