@@ -90,6 +90,25 @@ let shares = mosaic.cloud_shares()?;
 - **On a coarse grid, a clear cell may be mostly cloud.** Its share says how much of the weight there is that of cloudy pixels. The share plays no part in who wins.
 - Without a screen, each filled cell's share is 0, and nothing is cleared.
 
+### Read the passes and flags as bytes
+To publish 8-bit images, read one byte for each cell. That works with or without a screen, and between one pass and the next.
+
+```rust
+// A cell's byte is its pass's place in the legend, counted from 1, or 0 if it's empty.
+let passes = mosaic.source_bytes()?;
+std::fs::write("passes.raw", &passes.bytes)?;
+for (at, entry) in passes.legend.iter().enumerate() {
+    println!("{} is pass {} of {:?}, with {} cells", at + 1, entry.id, entry.time, entry.cells);
+}
+
+// The first category layer, with 255 in its empty cells.
+std::fs::write("flags.raw", mosaic.category_bytes(0, 255)?)?;
+```
+
+- The legend lists the passes that hold a cell now, oldest first, and of two with the same time, the lower id. So **a pass's number may change when another is added.** Publish each legend with its own bytes.
+- **A byte can only number 255 passes.** While more than that hold cells, `source_bytes` fails with `TooManySources`. Passes that hold nothing don't count, and `sources` has no such limit.
+- Choose a fill value that your flags never take, or the image won't tell those cells from empty ones.
+
 ## What's proved
 A pixel *reaches* a cell if its weight there is above zero.
 
@@ -117,6 +136,14 @@ A pixel *reaches* a cell if its weight there is above zero.
 
 The last two cover every grid that's accepted, and a `max_spacing` from 1 m to a million km.
 
+**Reading as bytes**
+- An empty cell's byte is 0, and any other's is the place in the legend of its pass's id and time.
+- The legend lists just the passes that hold a cell, once each, by time and then by id. Each count is the number of cells that have that entry's byte.
+- Reading the passes is refused just when more than 255 hold cells, and never panics.
+- The passes' bytes and the legend depend only on which pass's look holds each cell. Two passes that are added to a map give the same ones in either order, if nothing is refused.
+- A category layer's bytes are its values in the filled cells, and the fill value in the empty ones.
+- Reading never changes the map. The compiler enforces that, since a read only borrows it.
+
 **Refusals and reports**
 - A pass is refused just when its id is taken, its layers or arrays don't fit, or it has readings and all of them were skipped, unless it has positions and they all lie off the grid. The reason that's given is true, and the map is unchanged.
 - The ids that are taken are just those of the passes that were accepted. The grid and the screen never change.
@@ -130,9 +157,10 @@ The last two cover every grid that's accepted, and a `max_spacing` from 1 m to a
 - A sweep's angles, by examples and at the widest sweeps that are allowed.
 - Which readings and angles are missing, the shapes of footprints, the weights, the means and the cloud shares, by examples and against a slow, plain resampler on damaged passes around both poles.
 - That a cloudy cell is bit for bit what it would be with no screen, that changing cloudy pixels' readings changes no clear cell, and that a tie in weight goes as it would with no screen.
+- That the flags' bytes are the same in any order of passes, and that the passes' bytes and the legend are in any order of three or more.
 - Which positions lie on the grid, at its edges, and that a sound pass is accepted anywhere on Earth.
 - That a swath has no holes between its pixels, and that the size of the tiles and the number of cores make no difference.
-- The whole library from Rust, on simulated orbits over both poles whose winners are known from their geometry. That includes a scan that's moved whole, times that are under a microsecond apart, a day of passes on a screened map, and threads that share a map. It hasn't been run on real satellite data.
+- The whole library from Rust, on simulated orbits over both poles whose winners are known from their geometry. That includes a scan that's moved whole, times that are under a microsecond apart, a day of passes on a screened map, the 1 km grid read as bytes, and threads that share a map. It hasn't been run on real satellite data.
 
 ## What's checked at run time
 The ranges of arguments, such as a grid's size, a sweep's width and the number of a layer that's read or screened, are checked on every call, and reach Rust as errors. So do the two panics above.
