@@ -110,7 +110,7 @@ std::fs::write("flags.raw", mosaic.category_bytes(0, 255)?)?;
 - Choose a fill value that your flags never take, or the image won't tell those cells from empty ones.
 
 ## What's proved
-A pixel *reaches* a cell if its weight there is above zero.
+A pixel *reaches* a cell if its weight there is above zero. A pass's *look* at a cell has the viewing angle of its pixel that weighs most there, and is clear or cloudy as that pixel is.
 
 **Which pass supplies a cell**
 - A new map is empty. Adding a pass either leaves a cell alone, or gives it that pass's id and all of that pass's layers. No cell goes blank again.
@@ -119,38 +119,48 @@ A pixel *reaches* a cell if its weight there is above zero.
 
 **What a cell holds**
 - Its categories and its viewing angle are those of one pixel, which weighs as much there as any of that pass's. A zenith angle that you gave is only rounded, to 0.01°.
-- Its brightness lies between two readings that reach it, and is NaN just when none does. In a clear cell, only clear pixels' readings count. That holds because each mean is clamped to its readings' range. That it's the weighted mean is only tested.
+- Its brightness lies between two readings that reach it, and is NaN just when none does. In a clear cell, that means readings of clear pixels. Each mean is clamped to that range, so the proof says nothing of where in it the value lies. It's only tested that it's the weighted mean, and that cloudy readings have no effect on a clear cell.
 - An empty cell has no category, and its brightness, angle and cloud share are NaN.
 
 **Cloud**
 - A cell is cloudy just when its flag is one that the screen lists. Without a screen none is, and each filled cell's share is 0.
-- A cell that a pass saw clear is clear from then on. A pass sees it clear if it reaches it, and no cloudy pixel weighs most there.
-- A clear cell's brightness lies between two readings of clear pixels that reach it. That cloudy readings can't move it within that range is only tested.
-- A cell's share is exactly 0 if none of its pass's cloudy pixels reaches it, exactly 1 if no clear one does, and never below 0 or above 1. Its value in between is only tested, as is that it isn't NaN there.
+- Once any pass has had a clear look at a cell, the cell stays clear.
+- A cell's share is exactly 0 if none of its pass's cloudy pixels reaches it, exactly 1 if no clear one does, and never below 0 or above 1. Where both kinds reach it, it's only tested that the share is right, and isn't NaN.
 - A screen changes neither which pixels are skipped nor what any weighs, and so leaves the same cells empty.
 
 **Where ice is drawn**
-- A pixel is skipped just when the rules in NOTES.md say so, as they do for a stray scan.
-- However corrupt the positions are, a cell takes its values only from pixels whose given positions lie near it: within 1.5 × `max_spacing` plus one cell, on each axis.
-- If a pixel has a reading and isn't skipped, the cell that it lies in isn't left empty. This needs `max_spacing` to be at most 800 cells.
+- A pixel is skipped just when it meets one of the rules for skipping in NOTES.md. Those rules don't catch every wrong position, and one that gets through is painted where it says.
+- A cell takes its values only from pixels whose positions, right or wrong, lie near it: within 1.5 × `max_spacing` plus one cell, on each axis. So the tighter `max_spacing` is, the less a corrupt position can smear.
+- If a pixel has a reading and isn't skipped, the cell that it lies in isn't left empty. This needs `max_spacing` to be at most 800 cells. That the cells between pixels are filled too is only tested.
 
-The last two cover every grid that's accepted, and a `max_spacing` from 1 m to a million km.
+Those last two rules cover every grid that's accepted, and a `max_spacing` from 1 m to a million km.
 
 **Reading as bytes**
-- An empty cell's byte is 0, and any other's is the place in the legend of its pass's id and time.
+- An empty cell's byte is 0. Any other cell's byte is its pass's place in the legend, and that entry has the pass's id and time.
 - The legend lists just the passes that hold a cell, once each, by time and then by id. Each count is the number of cells that have that entry's byte.
 - Reading the passes is refused just when more than 255 hold cells, and never panics.
-- The passes' bytes and the legend depend only on which pass's look holds each cell. Two passes that are added to a map give the same ones in either order, if nothing is refused.
+- The passes' bytes and the legend depend only on which pass's look holds each cell. Adding two passes in either order gives the same bytes and legend, if nothing is refused. Orders of three or more are only tested.
 - A category layer's bytes are its values in the filled cells, and the fill value in the empty ones.
 - Reading never changes the map. The compiler enforces that, since a read only borrows it.
 
 **Refusals and reports**
-- A pass is refused just when its id is taken, its layers or arrays don't fit, or it has readings and all of them were skipped, unless it has positions and they all lie off the grid. The reason that's given is true, and the map is unchanged.
+- A pass whose arguments are in range is refused in just three cases:
+  - Its id is taken.
+  - Its layers or arrays don't fit.
+  - It has readings, and every pixel that has one was skipped. But if it has positions and they all lie off the grid, it's accepted.
+- A refusal names the case that applies, and leaves the map unchanged.
 - The ids that are taken are just those of the passes that were accepted. The grid and the screen never change.
 - The four counts in a `Report` are exact.
-- Reading a layer that exists never panics. Nor does adding a pass, unless the map already has 2³² passes, or a sweep's angle comes out outside 0 to 90°, which only a test rules out.
+- Reading a layer that exists never panics. Nor does adding a pass, unless the map already has 2³² passes, or a sweep's angle works out to be outside 0 to 90°. Only a test rules that out.
 
-**Where the proofs stop.** They take as given where the projection puts a latitude and longitude, and what angle a sweep has at each column. They use the code's own tests for a missing reading or angle, and its own formula for the distance between two pixels. Of the formula for a weight, they show only what "Where ice is drawn" says. They use its test for whether a position lies on the grid too, and assume that resampling comes to an end. They say nothing of a call that runs out of memory, which can lose the map, or of the conversions to and from Rust. And no proof can tell whether a position is true: rule 4 in NOTES.md says which wrong ones get through.
+**Where the proofs stop**
+- The rules above rely on some of the code's own formulas, so a mistake in one of these wouldn't break a proof. They're only tested:
+  - where a latitude and longitude lie on the map, whether that's on the grid, and how far apart two pixels are;
+  - a sweep's angle at each column;
+  - which readings and angles count as missing;
+  - a pixel's footprint and weights, beyond what "Where ice is drawn" says.
+- No proof can tell whether a position is true. Rule 4 in NOTES.md lists wrong ones that get through.
+- The proofs don't show that adding a pass finishes. They don't cover the conversions to and from Rust, or a call that runs out of memory, which can lose the map.
 
 ## What's only tested
 - The projections, against published examples from Snyder, EPSG and NSIDC.
@@ -163,4 +173,4 @@ The last two cover every grid that's accepted, and a `max_spacing` from 1 m to a
 - The whole library from Rust, on simulated orbits over both poles whose winners are known from their geometry. That includes a scan that's moved whole, times that are under a microsecond apart, a day of passes on a screened map, the 1 km grid read as bytes, and threads that share a map. It hasn't been run on real satellite data.
 
 ## What's checked at run time
-The ranges of arguments, such as a grid's size, a sweep's width and the number of a layer that's read or screened, are checked on every call, and reach Rust as errors. So do the two panics above.
+The ranges of arguments, such as a grid's size, a sweep's width and the number of a layer that's read or screened, are checked on every call, and reach Rust as errors. So do the two panics that are named under "Refusals and reports".
