@@ -31,3 +31,30 @@ These are gaps that README.md or NOTES.md names. Each behaves as they say, and c
 - **A clear cell can be nearly all cloud.** With 90% of the pixels cloudy at random, 2,521 cells of the 25 km grid came out clear, and 2,501 of those had a cloud share above 0.8. Only `cloud_shares` shows it.
 - **A fill value in brightness is averaged.** One -999 among three readings of 250 K gave a cell a believable 230 K.
 - **A fill value that a real flag has is accepted,** so `category_bytes(0, 4)` shows empty cells as cloud.
+
+## 2027-01-08, a second review, at d5ba905
+One more bug, which is narrow: it takes two kinds of damage side by side. The code hasn't changed since the review above, so its two bugs and its gaps are still open.
+
+### What I tried
+I looked where that review didn't, through the built Rust crate, from a caller that isn't committed.
+- **Two kinds of damage at once.** A moved scan beside a corrupt position, row or scan. Also moved rows that straddle two scans, positions rounded to 0.01°, longitudes interpolated across the date line, and passes that begin in mid-scan.
+- **The same ground, described another way.** Six crops of a grid (down to one row, one column and one cell), the grid turned 180° and mirrored to the south, longitudes from 0 to 360, and arrays in reverse. Every cell kept its pass, and its brightness to within 0.05 K.
+- **Other scanners.** A full cone like SMAP's, two horns like AMSR's at 89 GHz, a pushbroom with a pixel on the pole, and sheared, jittered and two-column passes, on cells of 500 m to 25 km.
+- **Many layers.** 36 of brightness, with missing readings, and 6 of categories, lent through `borrowed::mosaic_add`. They matched, bit for bit, maps that had just two layers of each kind.
+- **A long job.** 300 passes with reads and refusals between them, 50,000 maps alive at once, and 16 threads with small stacks and a map each. The long job's map didn't grow. An `add` under memory limits in steps of 2 KB either finished or left the passes' bytes as they were. On a grid of 289 million cells, `sources` (4.6 GB) agreed with the bytes.
+- **Time.** `max_spacing` up to 1e300 and `rows_per_scan` up to 2⁵⁶ made no real difference to a sound pass's half second. The slowest input took 10 s, with half of its scans moved in pairs.
+- **README.md and the batch job.** The three samples compile, the first and last ran, and the job's time and memory on the 1 km grid are within what's stated. Bad sizes and a full disk give errors. A lone `--help` or `--screen-cloud` is taken for the picture's name.
+
+### Bugs
+**1. Part of a wrong scan is painted far from where it was seen, if a position in the scan beside it is corrupt.**
+- *Input:* take `satellite::receive(0, 1354)` from hosts/rust. Add 90° to the longitudes of rows 1,000 to 1,009, which are one scan, and 20° to the one longitude at row 993, column 50. Add the pass to `Mosaic::new(&arctic_grid(5600), 1, 1)`.
+- *Right answer:* nothing is painted outside the sound swath. Rule 4 in NOTES.md covers both a corrupt position here and there and a whole corrupt scan, and either one alone paints nothing. None of its exceptions fits: the scan is far off, is the only wrong one, is in mid-pass, and has no gap or missing position beside it. The rule for strays in NOTES.md does permit this, so the two disagree.
+- *What it did:* one pixel of the wrong scan filled 21 cells, 3,200 km from where it was seen, and wasn't counted as skipped. It grows with the damage. With 20° added to all of row 993, 5,756 cells were filled, 3,200 to 4,400 km off. With 1% of the pass's longitudes random, 1,909 were, and none without the moved scan.
+
+### For the owner to decide
+These follow from rules in README.md or NOTES.md, and could still hurt a user. The review above lists none of them.
+- **Cloud whose brightness is NaN is invisible to the screen.** Products often blank their cloudy pixels, and a pixel with no reading covers nothing. I blanked those of one MODIS pass on a 25 km grid. Of its 290 cloudy cells, 185 became empty, and 105 became clear with a cloud share of 0, though 68 of those had been over 0.9. So a station can't tell cloud from ground that wasn't seen, and nothing is reported.
+- **A pass that overlaps itself is averaged, and its straighter look doesn't win.** A recorded dump of more than one orbit does that near the pole. With two orbits of 250 K and 270 K given as one pass, 643,593 of 1,055,769 cells were a blend, and 137,768 had an angle over 10° worse than when the orbits were added separately. Nothing tells the caller to split such a file.
+- **One corrupt latitude gets a pass over the other pole refused.** Ten southern MODIS scans were accepted on the Arctic grid. With one latitude's sign flipped, so that it lay on the grid, `add` failed with `NothingPlaced`, which ends a job that's written like the README's.
+- **A `Sweep` on a cropped pass gives wrong angles, with no warning.** With half of MODIS's columns kept, they were up to 65° off, and angles decide who wins. README.md says not to do it.
+- **Rows that zigzag can leave holes.** With two horns 15 km apart, a scan every 10 km and `rows_per_scan` given as 1, about 2,000 cells of 1 km inside the swath stayed empty, and nothing was skipped. With 2, which is right for that scanner, none did.
