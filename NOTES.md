@@ -1,7 +1,7 @@
 # Notes
 
 ## Open questions
-1. What should reading the passes as bytes give when more than 255 passes hold cells? A byte can't number them all, and the ticket doesn't say. For now that read is refused, and says how many there are, since any bytes would name a wrong pass or mark a filled cell empty. Passes can still be added, and every other way of reading still works.
+None.
 
 ## Rules that must always hold
 1. Each cell names exactly one pass or is marked empty, and all of its layers come from that pass.
@@ -49,5 +49,6 @@
 ### Reading as bytes
 - The legend lists just the passes that hold a cell now: the oldest first, and of two with the same time, the lower id. Its times are the map's, rounded down to a whole microsecond.
 - A cell's byte is its pass's place in the legend, counted from 1, or 0 if it's empty.
+- Reading the passes as bytes is refused while more than 255 hold cells, and the refusal says how many do. Passes can still be added, and every other way of reading still works.
 - Only the passes in the legend count toward the 255, so a map that was refused can be read again once later passes have displaced enough of them.
 - Any byte may be the fill value, even one that a filled cell has. A category layer that the map lacks is refused.
