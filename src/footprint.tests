@@ -83,3 +83,96 @@ test "wrong scans are believed if they're close, at an end of the pass, or sever
 test "a real scan is taken for the stray if the two around it are wrong in the same way" {
   expect placed_scans([5000.0, 20.0, 5040.0]) == [true, false, true]
 }
+
+type Width = Size where 8 <= it <= 12
+type Height = Size where 1 <= it <= 5
+type Few = Size where it <= 3
+
+// Its pixels are 40 apart, and a scan's reach is 100 for each of its rows.
+fn even_swath(columns: Size, rows: Size, rows_per_scan: Size) -> Swath {
+  places = List.filled_by(max(columns, rows), at => F32(40 * at))
+  lattice(places[..columns], places[..rows], rows_per_scan)
+}
+
+// How far a bad position is moved. The first puts it with the wrong scan.
+table Fault     | shift: F32 {
+  like_the_scan | 5000.0
+  another_way   | -3000.0
+  missing       | F32.nan()
+}
+
+// A run of bad positions down one column of a scan. The numbers wrap around to fit.
+data Spot { column: u8, row: u8, length: Height, fault: Fault }
+
+test "a lone wrong scan is skipped whole and harms no other, beside one that's short or spotted" (
+  columns: Width,
+  height: Height,
+  more_scans_before: Few,
+  more_rows_after: u8,
+  spots: [Spot?; 3],
+  are_spots_before: Bool,
+) {
+  first = (1 + more_scans_before) * height
+  rows = first + height + 1 + Int(more_rows_after) % (3 * height)
+  var spotted = even_swath(columns, rows, height), bad = Set<Int>()
+  for spot in spots.filter_map(spot => spot) {
+    for down in 0..spot.length {
+      row = first + (if are_spots_before { -height } else { height }) + (spot.row + down) % height
+      pixel = row * columns + Int(spot.column) % columns
+      if row < rows { spotted.positions[pixel].x += spot.fault.shift }
+      bad.add(pixel)
+    }
+  }
+
+  wrong = spotted.with_rows(first, first + height, :like_the_scan)
+  missing = spotted.with_rows(first, first + height, :missing)
+  for row in 0..rows {
+    for column in 0..columns {
+      if bad.has(row * columns + column) { continue }
+      expect wrong.size_at(row, column) == missing.size_at(row, column)
+    }
+  }
+}
+
+fn Swath.with_rows(self, first: Size, end: Size, fault: Fault) -> Swath {
+  var swath = copy self
+  for edit position in swath.positions[first * @scanner.columns..end * @scanner.columns] {
+    position.x += fault.shift
+  }
+
+  swath
+}
+
+test "a lone wrong scan is skipped whole, whichever other row is bad and wherever the pass ends" {
+  (rows, bad_row) = (each(11..=15), each(0..15))
+  if bad_row >= rows { return }
+
+  swath = even_swath(2, rows, 3).with_rows(6, 9, :like_the_scan)
+  damaged = swath.with_rows(bad_row, bad_row + 1, each(Fault.all))
+  for row in 6..9 { expect damaged.size_at(row, 0) is none }
+}
+
+// A scan of one row has no footprints alone.
+type SeveralRows = Size where 2 <= it <= 5
+
+test "a sound scan has the footprints that it has alone, whatever is lost around it" (
+  height: SeveralRows,
+  rows: [(Few, u8); 13],
+  missing: List<u8>,
+) {
+  // A quarter of the rows come after a gap, of up to five scans.
+  var ys = List<F32>(), y = 0
+  for (chance, lost) in rows {
+    y += 40 * if chance == 0 { 1 + Int(lost) % (5 * height) } else { 1 }
+    ys.push(F32(y))
+  }
+
+  var swath = lattice([0.0, 40.0, 80.0], ys, height)
+  for pixel in missing { swath.positions[Int(pixel) % 39].x = F32.nan() }
+  for scan, positions in swath.positions.chunks(3 * height) {
+    alone = Swath { scanner: swath.scanner, rows: positions.size / 3, positions }
+    for at in 0..positions.size {
+      expect swath.size_at(scan * height + at / 3, at % 3) == alone.size_at(at / 3, at % 3)
+    }
+  }
+}
