@@ -7,10 +7,11 @@ None.
 1. Each cell names exactly one pass or is marked empty, and all of its layers come from that pass.
 2. Where passes overlap, the one looking most nearly straight down wins, and a tie goes to the newer, whatever order they were added in. The one exception is on a map with a cloud screen, where a clear look beats a cloudy one, and this rule decides between two of a kind.
 3. A category layer only ever holds values that were in the input. When it's read as bytes, only its empty cells get the caller's fill value.
-4. Ice is drawn where it was seen: a pass leaves no holes between evenly spaced pixels that it places. It paints nothing far from its pixels, even if a position here and there is corrupt, or a whole scan's are. But wrong positions that agree with their neighbors can look just like real ones, and are then painted where they say, with nothing reported. That happens to:
+4. Ice is drawn where it was seen: a pass leaves no holes between evenly spaced pixels that it places. It paints nothing far from its pixels, even if a position here and there is corrupt, or a whole scan's are, and a scan beside that one is cut short or has a few bad positions. But wrong positions that agree with their neighbors can look just like real ones, and are then painted where they say, with nothing reported. That happens to:
    - a pixel that's off by less than about `max_spacing`, or a scan or part of one that's off by less than about `rows_per_scan` times that;
    - two or more scans in a row that are wrong together;
-   - a wrong scan that's first or last in the pass, or next to a gap in reception or to missing positions.
+   - a wrong scan that's first or last in the pass, or next to a gap in reception or a wholly missing scan;
+   - a wrong pixel whose match in the scan before or after is bad or cut off, if its own scan isn't suspect (see below), or it's on the track with two that are wrong in the same way.
 5. A cell's brightness lies between the darkest and the brightest of the pixels that reach it. A missing reading never counts as a number.
 6. A pass that's refused leaves the map as it was.
 7. On a screened map, a cell is cloudy only if no pass saw it clear, whatever order they were added in.
@@ -32,6 +33,7 @@ None.
 - A pixel with no brightness in any layer covers nothing, so a more slanted pass can fill in for it. On a map of categories alone, every pixel counts.
 - A pixel is skipped, and counted in the report, if it has no position, no viewing angle, or no neighbor within `max_spacing` along its row or along its column. Where a scan has several rows, only neighbors in the same scan count. A pixel at the very same position isn't a neighbor, so positions that are stuck or filled with zeros are skipped. `max_spacing` is measured on the map, and not on the ground.
 - A pixel is also skipped if it's a stray: the same pixels of the scans before and after it are both `rows_per_scan` × `max_spacing` or more from it, but within twice that of each other, and not at the very same position. So a real scan is skipped if the two around it are wrong in the same way.
+- A scan is suspect if at least a quarter of the pixels in one of its rows are strays that lie out of line: farther from both of their two than those are from each other. A pixel of a suspect scan is skipped unless it's on the track: one of three, at the same pixel of successive scans, each less than `rows_per_scan` × `max_spacing` from the next. So a real pixel in a partly wrong scan is skipped if bad or missing positions on both sides leave it no such three.
 - A grid is refused unless its cells are 1 m to a million km wide, it has at most a billion a side, and its corner is within a billion km of the pole on each axis.
 - Longitudes may run from -360 to 360, and zenith angles from 0 to 90. Anything else is missing.
 - The first row begins a scan. The last scan may be cut short, but the last row may not. If a scan of several rows is cut to one, that row is skipped.

@@ -67,7 +67,7 @@ fn main() -> Result<(), Box<dyn std::error::Error>> {
 - `Sweep` is for a mirror whose pixels are evenly spaced in angle, with no columns cropped off. For VIIRS, a conical scanner or a cropped pass, give zenith angles.
 - `max_spacing` should be about twice the widest pixel, as measured on the map. Neighbors that are farther apart are taken for a gap or a corrupt position, so that they can't smear across the map.
 - **A short gap in reception is bridged,** unless you keep the lost rows with their positions missing. If the rows on each side of it are within `max_spacing`, and count as one scan or `rows_per_scan` is 1, they're stretched across it.
-- **Positions that are wrong together can look real.** Positions that are stuck at one place are skipped, and so is one scan that lies far from the two around it. But a scan is painted where it says, and isn't reported, if it's off by less than about `rows_per_scan` × `max_spacing`, is at an end of the pass or beside a gap, or is one of several wrong ones in a row. If your receiver flags bad positions, turn them into NaN.
+- **Positions that are wrong together can look real.** Positions that are stuck at one place are skipped. So is one scan that lies far from the two around it, even if one of those is cut short or has a few bad positions: once a quarter of any one of its rows is seen to be out of line with them, the scan keeps only the pixels that line up with two more scans. But a scan may be painted where it says, and not reported, if it's off by less than about `rows_per_scan` × `max_spacing`, is first or last, is beside a gap or a scan that's wholly missing (or lacks over three quarters of every row), or is one of several wrong ones in a row. So may a wrong piece that's under a quarter of a scan's width, just where the scan beside it is bad or cut short. If your receiver flags bad positions, turn them into NaN.
 - Categories are bytes. Pass wider flags as several layers, which all come from the same pixel.
 - `borrowed::mosaic_add` takes slices in place of `Vec`s. `cargo doc` describes every field and error.
 
@@ -169,8 +169,9 @@ Those last two rules cover every grid that's accepted, and a `max_spacing` from 
 - That a cloudy cell is bit for bit what it would be with no screen, that changing cloudy pixels' readings changes no clear cell, and that a tie in weight goes as it would with no screen.
 - That the flags' bytes are the same in any order of passes, and that the passes' bytes and the legend are in any order of three or more.
 - Which positions lie on the grid, at its edges, and that a sound pass is accepted anywhere on Earth.
+- That the rules for skipping catch all of a lone wrong scan beside a short or damaged one, and take no sound scan for a wrong one because of gaps or missing positions.
 - That a swath has no holes between its pixels, and that the size of the tiles and the number of cores make no difference.
-- The whole library from Rust, on simulated orbits over both poles whose winners are known from their geometry. That includes a scan that's moved whole, times that are under a microsecond apart, a day of passes on a screened map, the 1 km grid read as bytes, and threads that share a map. It hasn't been run on real satellite data.
+- The whole library from Rust, on simulated orbits over both poles whose winners are known from their geometry. That includes a scan that's moved whole, beside sound, short and damaged ones, times that are under a microsecond apart, a day of passes on a screened map, the 1 km grid read as bytes, and threads that share a map. It hasn't been run on real satellite data.
 
 ## What's checked at run time
 The ranges of arguments, such as a grid's size, a sweep's width and the number of a layer that's read or screened, are checked on every call, and reach Rust as errors. So do the two panics that are named under "Refusals and reports".

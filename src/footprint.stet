@@ -99,22 +99,64 @@ spec fn Swath.is_beside(self, row: Int, column: Int, down: Int, right: Int, mete
 // NOTES.md's rule for which pixels have a footprint.
 spec fn Swath.is_believable(self, row: Int, column: Int) -> Bool {
   (height, spacing) = (@scanner.rows_per_scan, @scanner.max_spacing)
-  reach = F64(height) * spacing
   is_close_in_row =
     @is_beside(row, column - 1, 0, 1, spacing) or @is_beside(row, column, 0, 1, spacing)
   is_close_in_scan = ((height == 1 or row % height != 0)
       and @is_beside(row - 1, column, 1, 0, spacing))
     or ((height == 1 or row % height != height - 1) and @is_beside(row, column, 1, 0, spacing))
-  is_stray = @is_beside(row - height, column, 2 * height, 0, 2.0 * reach)
+  is_close_in_row
+    and is_close_in_scan
+    and not @strays(row, column)
+    and (not @is_suspect(row / height)
+      or @starts_three(row - 2 * height, column)
+      or @starts_three(row - height, column)
+      or @starts_three(row, column))
+}
+
+spec fn Swath.strays(self, row: Int, column: Int) -> Bool {
+  height = @scanner.rows_per_scan
+  reach = F64(height) * @scanner.max_spacing
+  @is_beside(row - height, column, 2 * height, 0, 2.0 * reach)
     and not @is_near(row - height, column, height, 0, reach)
     and not @is_near(row, column, height, 0, reach)
-  is_close_in_row and is_close_in_scan and not is_stray
+}
+
+// Whether the same pixels of the next two scans follow on from this one.
+spec fn Swath.starts_three(self, row: Int, column: Int) -> Bool {
+  height = @scanner.rows_per_scan
+  reach = F64(height) * @scanner.max_spacing
+  @is_near(row, column, height, 0, reach) and @is_near(row + height, column, height, 0, reach)
+}
+
+spec fn Swath.is_suspect(self, scan: Int) -> Bool {
+  height = @scanner.rows_per_scan
+  any row in scan * height..scan * height + height { @is_quarter_out_of_line(row) }
+}
+
+spec fn Swath.is_quarter_out_of_line(self, row: Int) -> Bool {
+  opaque
+
+  claim if result { 0 <= row < @rows }
+
+  columns = range_list(0, @scanner.columns)
+  0 <= row < @rows
+    and 4 * columns.count(column => @has(row, column) and @is_out_of_line(row, column))
+      >= columns.size
+}
+
+spec fn Swath.lies_out_of_line(self, row: Int, column: Int) -> Bool {
+  if not @strays(row, column) { return false }
+
+  before = @position(row - @scanner.rows_per_scan, column)
+  after = @position(row + @scanner.rows_per_scan, column)
+  before.squared_distance(after) < before.squared_distance(@position(row, column))
+    and before.squared_distance(after) < @position(row, column).squared_distance(after)
 }
 
 // Returns none unless the pixel has a position, and a close neighbor in each direction, and isn't
-// a stray.
-pub inline fn Swath.footprint(self, row: Size, column: Size) -> Footprint? {
-  proved require @has(row, column)
+// a stray. In a suspect scan, it has to be on the track too.
+pub inline fn Swath.footprint(self, row: Size, column: Size, suspect_scans: [Bool]) -> Footprint? {
+  proved require @has(row, column), @has_suspect_scans(suspect_scans)
 
   claim never panics
   claim (result is not none) == @is_believable(row, column)
@@ -126,6 +168,7 @@ pub inline fn Swath.footprint(self, row: Size, column: Size) -> Footprint? {
   }
 
   if @is_stray(row, column) { return none }
+  if suspect_scans[row / @scanner.rows_per_scan] and not @is_on_track(row, column) { return none }
 
   scan = @scan_of(row)
   here = @position(row, column)
@@ -157,6 +200,83 @@ inline fn Swath.is_stray(self, row: Size, column: Size) -> Bool {
     and before.is_beside(2.0 * reach, after)
 }
 
+// For each scan, whether it's suspect. A wrong pixel isn't a stray if either of the two that it's
+// compared with is missing or wrong too, so the strays elsewhere in its scan have to give it away.
+pub fn Swath.suspect_scans(self) -> List<Bool> {
+  claim never panics
+  claim @has_suspect_scans(result)
+
+  parallel.filled_by(@rows.ceil_div(@scanner.rows_per_scan), scan => @has_wrong_row(scan))
+}
+
+pub spec fn Swath.has_suspect_scans(self, scans: [Bool]) -> Bool {
+  scans.size == @rows.ceil_div(@scanner.rows_per_scan)
+    and every scan, is_suspect in scans { is_suspect == @is_suspect(scan) }
+}
+
+fn Swath.has_wrong_row(self, scan: Size) -> Bool {
+  proved require scan * @scanner.rows_per_scan < @rows
+
+  claim never panics
+  claim result == @is_suspect(scan)
+
+  first = scan * @scanner.rows_per_scan
+  for row in first..min(first + @scanner.rows_per_scan, @rows) {
+    if @is_wrong_row(row) { return true }
+  }
+
+  false
+}
+
+// It takes a quarter of the row, which is more than scattered bad positions make up, or the real
+// pixels that can look like strays where rows overlap.
+fn Swath.is_wrong_row(self, row: Size) -> Bool {
+  proved require row < @rows
+
+  claim never panics
+  claim result == @is_quarter_out_of_line(row)
+
+  var count = 0
+  for column in 0..@scanner.columns {
+    if @is_out_of_line(row, column) { count += 1 }
+  }
+
+  4 * count >= @scanner.columns
+}
+
+// Whether it's a stray that's farther from each of its two than they are from each other. The track
+// curves, so a real pixel between two gaps can just be a stray, but it still lies between them.
+inline fn Swath.is_out_of_line(self, row: Size, column: Size) -> Bool {
+  proved require @has(row, column)
+
+  claim result == @lies_out_of_line(row, column)
+
+  if not @is_stray(row, column) { return false }
+
+  (height, here) = (@scanner.rows_per_scan, @position(row, column))
+  (before, after) = (@position(row - height, column), @position(row + height, column))
+  span = before.squared_distance(after)
+  before.squared_distance(here) > span and here.squared_distance(after) > span
+}
+
+// Whether it's one of three, at the same pixel of successive scans, that follow on from each other.
+// Two wouldn't do, since one bad position can land beside a wrong scan.
+fn Swath.is_on_track(self, row: Size, column: Size) -> Bool {
+  height = @scanner.rows_per_scan
+  (is_joined_before, is_joined_after) =
+    (@joins_next_scan(row - height, column), @joins_next_scan(row, column))
+  (is_joined_before and (is_joined_after or @joins_next_scan(row - 2 * height, column)))
+    or (is_joined_after and @joins_next_scan(row + height, column))
+}
+
+inline fn Swath.joins_next_scan(self, row: Int, column: Size) -> Bool {
+  height = @scanner.rows_per_scan
+  if row < 0 or row + height >= @rows { return false }
+
+  reach = F64(height) * @scanner.max_spacing
+  @position(row, column).is_within(reach, @position(row + height, column))
+}
+
 inline fn Swath.position(self, row: Size, column: Size) -> Position {
   @positions[row * @scanner.columns + column]
 }
@@ -175,8 +295,12 @@ fn Position.is_known(self) -> Bool { @x.is_finite() and @y.is_finite() }
 
 // False if either position is missing.
 inline fn Position.is_within(self, meters: F64, other: Position) -> Bool {
+  @squared_distance(other) < meters * meters
+}
+
+inline fn Position.squared_distance(self, other: Position) -> F64 {
   step = @step_to(other)
-  step.x * step.x + step.y * step.y < meters * meters
+  step.x * step.x + step.y * step.y
 }
 
 // A position that repeats is stuck or a fill value, and says nothing of how pixels are spaced.

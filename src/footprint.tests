@@ -9,7 +9,7 @@ fn lattice(xs: [F32], ys: [F32], rows_per_scan: Size = 1) -> Swath {
 
 // The footprint's width and height.
 fn Swath.size_at(self, row: Size, column: Size) -> (F64, F64)? {
-  found = try @footprint(row, column)
+  found = try @footprint(row, column, @suspect_scans())
   (found.across.x, found.along.y)
 }
 
@@ -84,7 +84,33 @@ test "a real scan is taken for the stray if the two around it are wrong in the s
   expect placed_scans([5000.0, 20.0, 5040.0]) == [true, false, true]
 }
 
-type Width = Size where 8 <= it <= 12
+test "a real scan between two gaps isn't suspect, even if the track's curve makes strays in it" {
+  // Its first row is 201 from the scans around it, which are 398 apart. Its second has no match.
+  var swath = lattice([0.0, 10.0], [0.0, 10.0, 199.0, 209.0, 398.0], rows_per_scan: 2)
+  for edit position in swath.positions[4..8] { position.x += 30.0 }
+  expect swath.size_at(2, 0) is none and swath.size_at(3, 0) == (10.0, 10.0)
+}
+
+test "a scan is suspect once a quarter of one row is out of line" {
+  // The last scan has one row, so the lower rows of the one before aren't on the track.
+  columns = each(8, 9)
+  var swath = even_swath(columns, 7, 3)
+  for column in [0, 5] { swath.positions[3 * columns + column].x = 5000.0 }
+  expect swath.size_at(3, each(0, 5)) is none and swath.size_at(3, 2) == (40.0, 40.0)
+  expect swath.size_at(each(4, 5), 2) == if columns == 8 { none } else { (40.0, 40.0) }
+}
+
+test "in a scan that's half wrong, a sound pixel is kept just if it's one of three on the track" {
+  scans_before = each(1, 2)
+  first = 2 * scans_before
+  var swath = even_swath(4, first + 3, 2)
+  for at in [0, 1, 4, 5] { swath.positions[4 * first + at].x += 5000.0 }
+  expect swath.size_at(first + each(0, 1), each(0, 1)) is none
+  expect swath.size_at(first, 3) is not none
+  expect (swath.size_at(first + 1, 3) is not none) == (scans_before == 2)
+}
+
+type Width = Size where 4 <= it <= 12
 type Height = Size where 1 <= it <= 5
 type Few = Size where it <= 3
 

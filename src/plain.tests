@@ -48,17 +48,50 @@ fn is_stray(sample: Sample, grid: Grid, row: Int, column: Int) -> Bool {
   nearest >= reach > length(minus(after, before)) / 2.0 > 0.0
 }
 
+fn meters_to(sample: Sample, grid: Grid, row: Int, column: Int, down: Int) -> F64? {
+  length(minus(try place(sample, grid, row, column), try place(sample, grid, row + down, column)))
+}
+
+// The scans with a row in which a quarter of the pixels are strays that lie out of line.
+fn suspect_scans(sample: Sample, grid: Grid) -> Set<Int> {
+  (columns, height) = (sample.scanner.columns, sample.scanner.rows_per_scan)
+  var counts = Map<Int, Int>()
+  for pixel in 0..sample.latitudes.size {
+    (row, column) = (pixel / columns, pixel % columns)
+    if not is_stray(sample, grid, row, column) { continue }
+
+    sides = [(row - height, 2 * height), (row - height, height), (row, height)].filter_map(
+      ((from, down)) => meters_to(sample, grid, from, column, down)
+    )
+    if sides[0] < min(sides[1], sides[2]) { counts.increment(row) }
+  }
+
+  Set.of(counts.filter_map((row, count) => {
+    if F64(count) / F64(columns) >= 0.25 { row / height } else { none }
+  }))
+}
+
+fn is_on_track(sample: Sample, grid: Grid, row: Int, column: Int) -> Bool {
+  height = sample.scanner.rows_per_scan
+  reach = F64(height) * sample.scanner.max_spacing
+  [-2, -1, 0].any(first => [first, first + 1].all(scan => {
+    meters_to(sample, grid, row + scan * height, column, height) is some(apart) and apart < reach
+  }))
+}
+
 data Spot { pixel: Size, center: Vector, across: Vector, along: Vector }
 
 fn has_reading(sample: Sample, pixel: Size) -> Bool {
   sample.brightness.any(layer => layer[pixel].is_finite())
 }
 
-fn spot_of(sample: Sample, grid: Grid, pixel: Size) -> Spot? {
+fn spot_of(sample: Sample, grid: Grid, suspects: Set<Int>, pixel: Size) -> Spot? {
   if not has_reading(sample, pixel) { return none }
   if not (0.0 <= sample.angles[pixel] <= 90.0) { return none }
   (row, column) = (pixel / sample.scanner.columns, pixel % sample.scanner.columns)
   if is_stray(sample, grid, row, column) { return none }
+  is_suspect = suspects.has(row / sample.scanner.rows_per_scan)
+  if is_suspect and not is_on_track(sample, grid, row, column) { return none }
   Spot {
     pixel,
     center: try place(sample, grid, row, column),
@@ -81,7 +114,10 @@ fn weight(spot: Spot, grid: Grid, cell: Size) -> F64 {
 
 // `cloud` has the flags that the screen lists, or is none if there's no screen.
 fn expect_same(sample: Sample, grid: Grid, cloud: List<u8>?) {
-  spots = List.filled_by(sample.latitudes.size, at => spot_of(sample, grid, at)).filter_map(s => s)
+  suspects = suspect_scans(sample, grid)
+  spots = List
+    .filled_by(sample.latitudes.size, at => spot_of(sample, grid, suspects, at))
+    .filter_map(s => s)
   cloudy = sample.flags.map(flag => cloud?.has(flag) == true)
   screen = cloud.map(values => Screen.new(CloudScreen { layer: 0, values }))
   coverage = sample.lend(pass => resample(pass, grid, screen))

@@ -13,10 +13,12 @@ pub type Scene {
   pub readonly grid: Grid,
   pub readonly screen: Screen?,
   swath: Swath,
+  suspect_scans: List<Bool>,
   sweep_angles: List<Angle>,
 }
   claim @pass.is_whole() and @swath.has_shape_of(@pass)
   claim @swath.places(@pass, @grid.projection) and @pass.has_sweep_angles(@sweep_angles)
+  claim @swath.has_suspect_scans(@suspect_scans)
   claim screen_fits(@screen, @pass.categories.size)
 
 pub fn Scene.new(pass: Pass, grid: Grid, screen: Screen? = none) -> Scene {
@@ -28,7 +30,14 @@ pub fn Scene.new(pass: Pass, grid: Grid, screen: Screen? = none) -> Scene {
   claim identical(result.swath, Swath.new(pass, grid.projection))
 
   swath = Swath.new(pass, grid.projection)
-  Scene { pass, grid, screen, swath, sweep_angles: pass.sweep_angles() }
+  Scene {
+    pass,
+    grid,
+    screen,
+    swath,
+    suspect_scans: swath.suspect_scans(),
+    sweep_angles: pass.sweep_angles(),
+  }
 }
 
 pub fn Scene.pixel_count(self) -> Size { @pass.latitudes.size }
@@ -42,7 +51,7 @@ pub spec fn Scene.placed(self, pixel: Int) -> Ellipse? {
   if not (0 <= pixel < @pixel_count()) { return none }
   if not (@pass.has_reading(pixel) and @pass.has_angle(pixel)) { return none }
   pixels = @pass.window()
-  @grid.ellipse(try @swath.footprint(pixels.row_of(pixel), pixels.column_of(pixel)))
+  @grid.ellipse(try @swath.footprint(pixels.row_of(pixel), pixels.column_of(pixel), @suspect_scans))
 }
 
 // For each pixel, whether it's placed.
@@ -167,7 +176,7 @@ pub inline fn Scene.ellipse(self, row: Size, column: Size) -> Ellipse? {
 
   pixel = @pass.window().index(row, column)
   if not @pass.has_reading(pixel) or not @pass.has_angle(pixel) { return none }
-  @grid.ellipse(try @swath.footprint(row, column))
+  @grid.ellipse(try @swath.footprint(row, column, @suspect_scans))
 }
 
 pub fn Scene.angle(self, pixel: Size) -> Angle {
@@ -260,7 +269,8 @@ proof fn pixel_reaches_where_it_lies(scene: Scene, pixel: Size, cell: Size) {
   (pixels, cells) = (scene.pass.window(), scene.grid.window())
   (row, column) = (cells.row_of(cell), cells.column_of(cell))
   spacing = scene.pass.scanner.max_spacing
-  if scene.swath.footprint(pixels.row_of(pixel), pixels.column_of(pixel)) is some(footprint) {
+  found = scene.swath.footprint(pixels.row_of(pixel), pixels.column_of(pixel), scene.suspect_scans)
+  if found is some(footprint) {
     if scene.reaches(pixel, cell) {
       small_footprint_stays_near(scene.grid, footprint, spacing, row, column)
     }
