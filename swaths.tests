@@ -274,6 +274,56 @@ fn arctic_map(samples: [Sample], values: [u8] = [3, 4]) -> Mosaic {
 
 fn Mosaic.add_sample(edit self, sample: Sample) -> Report { sample.lend(pass => @add(pass)) }
 
+// The README's pass, with these latitudes and a reading in every pixel.
+fn readme_pass(latitudes: [F32]) -> Sample {
+  Sample {
+    ..four_pixels(4711, 0, 0.0, [250.0, 252.0, 260.0, 271.0], [0, 0, 4, 4]),
+    latitudes,
+    angles: [0.0, 2.0, 0.0, 2.0],
+  }
+}
+
+// The whole of EASE-Grid 2.0, whose corners reach far into the other hemisphere.
+fn ease_grid(pole: Pole) -> Grid {
+  projection = Projection { method: :equal_area, pole, central_longitude: 0.0, ellipsoid: wgs84 }
+  Grid { ..polar_grid(720, 25_000.0), projection }
+}
+
+fn report_of_skipping(pixels: Int) -> Report {
+  Report { skipped_pixels: pixels, covered_cells: 0, won_cells: 0, cleared_cells: 0 }
+}
+
+test "a sound pass in a corner of EASE-Grid is accepted, and takes its id" {
+  pole = each(Pole.all)
+  sign: F32 = if pole is :north { -1.0 } else { 1.0 }
+  var sample = readme_pass([60.0 * sign, 60.0 * sign, 59.8 * sign, 59.8 * sign])
+  sample.longitudes = [45.0, 45.4, 45.0, 45.4]
+
+  var mosaic = Mosaic.new(ease_grid(pole), 1, 1)
+  expect mosaic.add_sample(sample) == report_of_skipping(4)
+  expect mosaic.add_sample(sample) fails :duplicate_id(4711)
+
+  sample.scanner.max_spacing = 200_000.0
+  expect mosaic.add_sample(Sample { ..sample, id: 1 })
+    == Report { skipped_pixels: 0, covered_cells: 18, won_cells: 18, cleared_cells: 0 }
+}
+
+test "a pass over the other pole is accepted with one corrupt latitude" {
+  var mosaic = Mosaic.new(arctic_grid, 1, 1)
+  expect mosaic.add_sample(readme_pass([80.0, -80.0, -80.2, -80.2])) == report_of_skipping(4)
+}
+
+test "a skipped pass is refused if it's half in the map's hemisphere, nowhere, or in kilometers" {
+  var mosaic = Mosaic.new(arctic_grid, 1, 1)
+  expect mosaic.add_sample(readme_pass([80.0, 80.0, -80.2, -80.2])) fails :nothing_placed
+  expect mosaic.add_sample(readme_pass([80.0, -999.0, -80.2, -80.2])) fails :nothing_placed
+  expect mosaic.add_sample(readme_pass([-999.0; 4])) fails :nothing_placed
+
+  var in_kilometers = readme_pass([80.0, 80.0, 80.2, 80.2])
+  in_kilometers.scanner.max_spacing = 50.0
+  expect mosaic.add_sample(in_kilometers) fails :nothing_placed
+}
+
 data Seen { id: Int, angle: F32, kelvin: F32, flag: u8, share: F32 }
 
 // What each of the eight cells holds. All the others have to be empty.

@@ -102,3 +102,14 @@ fn a_sound_scan_after_a_gap_is_kept_before_another_gap_or_a_short_scan() {
         assert_eq!(outcome(&pass).0.skipped_pixels, 0);
     }
 }
+
+#[test]
+fn a_pass_over_the_other_pole_is_accepted_with_one_corrupt_latitude() {
+    let mut pass = keeping_rows(|row| (3000..3100).contains(&row));
+    for latitude in &mut pass.latitudes {
+        *latitude = -*latitude;
+    }
+    pass.latitudes[50 * COLUMNS + 600] *= -1.0;
+    let (report, _) = outcome(&pass);
+    assert_eq!((report.skipped_pixels, report.covered_cells), (135_400, 0));
+}
