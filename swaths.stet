@@ -198,12 +198,14 @@ export fn Mosaic.add(edit self, pass: Pass) -> Report fails Problem {
       and result.cleared_cells == @composite.cells_cleared(old @composite)
   }
 
-  // A pass that misses the grid is never refused for what the map does to its pixels.
+  // A pass that misses the grid, or is over the other hemisphere, is never refused for what the map
+  // does to its pixels.
   claim fails
     == ((old self).refusal(pass) is not none
       or (not scene.placed_pixels().has(true)
         and scene.skipped_pixels().has(true)
-        and not scene.lies_elsewhere()))
+        and not scene.lies_elsewhere()
+        and not pass.lies_opposite(old @grid.projection.pole)))
   claim if fails Problem(problem) { problem == ((old self).refusal(pass) else :nothing_placed) }
   claim if fails { identical(self, old self) }
   claim never panics except [beyond_horizon, too_many_passes]
