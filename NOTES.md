@@ -38,6 +38,7 @@ None.
 - Longitudes may run from -360 to 360, and zenith angles from 0 to 90. Anything else is missing.
 - The first row begins a scan. The last scan may be cut short, but the last row may not. If a scan of several rows is cut to one, that row is skipped.
 - A pass that has no readings, or misses the grid, is accepted and wins nothing. In the other hemisphere the map stretches sound pixels beyond `max_spacing`, so the report counts many of those as skipped: nearly half of a sound whole orbit.
+- In the README's rule of three quarters, every position counts, even if its pixel has no reading. The opposite pole is a position in the other hemisphere, though the map has no place for it.
 - Parts of one orbit that are added separately each need an id, and compete where they meet.
 
 ### Cloud

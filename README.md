@@ -68,6 +68,7 @@ fn main() -> Result<(), Box<dyn std::error::Error>> {
 - `max_spacing` should be about twice the widest pixel, as measured on the map. Neighbors that are farther apart are taken for a gap or a corrupt position, so that they can't smear across the map.
 - **A short gap in reception is bridged,** unless you keep the lost rows with their positions missing. If the rows on each side of it are within `max_spacing`, and count as one scan or `rows_per_scan` is 1, they're stretched across it.
 - **Positions that are wrong together can look real.** Positions that are stuck at one place are skipped. So is one scan that lies far from the two around it, even if one of those is cut short or has a few bad positions: once a quarter of any one of its rows is seen to be out of line with them, the scan keeps only the pixels that line up with two more scans. But a scan may be painted where it says, and not reported, if it's off by less than about `rows_per_scan` × `max_spacing`, is first or last, is beside a gap or a scan that's wholly missing (or lacks over three quarters of every row), or is one of several wrong ones in a row. So may a wrong piece that's under a quarter of a scan's width, just where the scan beside it is bad or cut short. If your receiver flags bad positions, turn them into NaN.
+- **A pass whose pixels are all skipped is refused** with `NothingPlaced`, since `max_spacing` is most likely in kilometers. But it's accepted if it has positions, and either they all lie off the grid, or at least three quarters of them are in the other hemisphere, where the map stretches sound pixels apart. Missing positions don't count either way, and the equator isn't in the other hemisphere. Such a pass takes its id, wins nothing, and has its pixels counted as skipped.
 - Categories are bytes. Pass wider flags as several layers, which all come from the same pixel.
 - `borrowed::mosaic_add` takes slices in place of `Vec`s. `cargo doc` describes every field and error.
 
@@ -147,7 +148,7 @@ Those last two rules cover every grid that's accepted, and a `max_spacing` from 
 - A pass whose arguments are in range is refused in just three cases:
   - Its id is taken.
   - Its layers or arrays don't fit.
-  - It has readings, and every pixel that has one was skipped. But if it has positions and they all lie off the grid, it's accepted.
+  - It has readings, and every pixel that has one was skipped. But it's accepted if it has positions, and they all lie off the grid, or at least three quarters of them are in the other hemisphere.
 - A refusal names the case that applies, and leaves the map unchanged.
 - The ids that are taken are just those of the passes that were accepted. The grid and the screen never change.
 - The four counts in a `Report` are exact.
@@ -168,7 +169,7 @@ Those last two rules cover every grid that's accepted, and a `max_spacing` from 
 - Which readings and angles are missing, the shapes of footprints, the weights, the means and the cloud shares, by examples and against a slow, plain resampler on damaged passes around both poles.
 - That a cloudy cell is bit for bit what it would be with no screen, that changing cloudy pixels' readings changes no clear cell, and that a tie in weight goes as it would with no screen.
 - That the flags' bytes are the same in any order of passes, and that the passes' bytes and the legend are in any order of three or more.
-- Which positions lie on the grid, at its edges, and that a sound pass is accepted anywhere on Earth.
+- Which positions lie on the grid, at its edges.
 - That the rules for skipping catch all of a lone wrong scan beside a short or damaged one, and take no sound scan for a wrong one because of gaps or missing positions.
 - That a swath has no holes between its pixels, and that the size of the tiles and the number of cores make no difference.
 - The whole library from Rust, on simulated orbits over both poles whose winners are known from their geometry. That includes a scan that's moved whole, beside sound, short and damaged ones, times that are under a microsecond apart, a day of passes on a screened map, the 1 km grid read as bytes, and threads that share a map. It hasn't been run on real satellite data.

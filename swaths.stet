@@ -21,8 +21,9 @@ pub type Problem =
   | partial_row
   // This array doesn't have one value for each latitude.
   | wrong_size(Array)
-  // The pass has readings, but not one of them could be placed. A pass that has positions, all off
-  // the grid, is accepted instead.
+  // The pass has readings, but not one of them could be placed. A pass that has positions is
+  // accepted instead if they're all off the grid, or at least three quarters of them are in the
+  // other hemisphere.
   | nothing_placed
 
 Problem is Shown {
@@ -216,7 +217,8 @@ export fn Mosaic.add(edit self, pass: Pass) -> Report fails Problem {
   // map blank. But far from its pole, the map itself stretches sound pixels beyond max_spacing.
   coverage = resample(pass, @grid, @screen)
   is_all_skipped = coverage.placed_pixels == 0 and coverage.skipped_pixels > 0
-  if is_all_skipped and not Scene.new(pass, @grid, @screen).misses_grid() { fail :nothing_placed }
+  prove is_all_skipped == (not scene.placed_pixels().has(true) and scene.skipped_pixels().has(true))
+  if is_all_skipped and not Scene.new(pass, @grid, @screen).is_far_off() { fail :nothing_placed }
 
   gains = @composite.overlay(pass, coverage.patches)
   proof {

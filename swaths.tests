@@ -141,7 +141,7 @@ test "a pass over the other pole is accepted, and paints nothing" {
 
 type Latitude = Int where -89 <= it <= 89
 
-test "a sound pass is accepted wherever on Earth it lies" (
+test "on a grid near its pole, a sound pass is accepted wherever on Earth it lies" (
   latitude: Latitude,
   longitude: i8,
   method: Method,
@@ -322,6 +322,34 @@ test "a skipped pass is refused if it's half in the map's hemisphere, nowhere, o
   var in_kilometers = readme_pass([80.0, 80.0, 80.2, 80.2])
   in_kilometers.scanner.max_spacing = 50.0
   expect mosaic.add_sample(in_kilometers) fails :nothing_placed
+}
+
+// Each that's a position lies on the northern EASE-Grid, but for the other pole.
+table Whereabouts | latitude: F32 | longitude: F32 {
+  near_side       | 0.001         | 45.0
+  equator         | 0.0           | 45.0
+  far_side        | -0.001        | 45.0
+  other_pole      | -90.0         | 360.0
+  no_latitude     | -999.0        | 45.0
+  no_longitude    | -60.0         | F32.nan()
+}
+
+test "a skipped pass is accepted just if three quarters of its positions are past the equator" {
+  pole = each(Pole.all)
+  places = List.filled_by(4, _ => each(Whereabouts.all))
+  var sample = readme_pass(places.map(place => place.latitude))
+  sample.longitudes = places.map(place => place.longitude)
+  sample.angles.fill(F32.nan())
+  positions = places.count(place => place is not :no_latitude | :no_longitude)
+  opposite = places.count(place => place is :far_side | :other_pole)
+
+  grid = Grid { ..ease_grid(pole), cell_size: 9_000_000.0, columns: 2, rows: 2 }
+  var mosaic = Mosaic.new(grid, 1, 1)
+  if opposite >= 3 or (opposite == positions and positions > 0) {
+    expect mosaic.add_sample(sample.around(pole)) == report_of_skipping(4)
+  } else {
+    expect mosaic.add_sample(sample.around(pole)) fails :nothing_placed
+  }
 }
 
 data Seen { id: Int, angle: F32, kelvin: F32, flag: u8, share: F32 }

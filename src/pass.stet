@@ -130,9 +130,29 @@ spec fn Pass.is_opposite(self, pole: Pole, pixel: Int) -> Bool {
 
 // Whether the pass has positions, and at least three quarters of them are in the other hemisphere.
 pub spec fn Pass.lies_opposite(self, pole: Pole) -> Bool {
+  opaque
+
   pixels = range_list(0, @latitudes.size)
   positions = pixels.count(pixel => @has_position(pixel))
   positions > 0 and 4 * pixels.count(pixel => @is_opposite(pole, pixel)) >= 3 * positions
+}
+
+pub fn Pass.is_over_other_hemisphere(self, pole: Pole) -> Bool {
+  proved require @is_whole()
+
+  claim never panics
+  claim result == @lies_opposite(pole)
+
+  var positions = 0, opposite = 0
+  for pixel, latitude in @latitudes {
+    if latitude.abs() <= 90.0 and @longitudes[pixel].abs() <= 360.0 {
+      positions += 1
+      poleward = if pole is :north { latitude } else { -latitude }
+      if poleward < 0.0 { opposite += 1 }
+    }
+  }
+
+  positions > 0 and 4 * opposite >= 3 * positions
 }
 
 // The satellite's angle from the zenith, seen from the ground, in hundredths of a degree.

@@ -72,7 +72,14 @@ pub spec fn Scene.lies_elsewhere(self) -> Bool {
     }
 }
 
-pub fn Scene.misses_grid(self) -> Bool {
+pub fn Scene.is_far_off(self) -> Bool {
+  claim never panics
+  claim result == (@lies_elsewhere() or @pass.lies_opposite(@grid.projection.pole))
+
+  @misses_grid() or @pass.is_over_other_hemisphere(@grid.projection.pole)
+}
+
+fn Scene.misses_grid(self) -> Bool {
   claim never panics
   claim result == @lies_elsewhere()
 
