@@ -1,6 +1,7 @@
 use ice_map::arctic_grid;
 use ice_map::satellite::{receive, CLOUD};
-use std::process::Command;
+use std::ffi::{OsStr, OsString};
+use std::process::{Command, Output};
 use stet_swaths::Mosaic;
 
 fn ice_map() -> Command {
@@ -68,4 +69,36 @@ fn cells_first_seen_clear() -> Vec<usize> {
 fn explains_its_arguments() {
     let output = ice_map().output().unwrap();
     assert!(!output.status.success() && output.stderr.starts_with(b"usage:"));
+}
+
+/// Runs the job in an empty folder, and also returns the names of the files that it left there.
+fn run_in(folder: &str, args: &[&OsStr]) -> (Output, Vec<OsString>) {
+    let folder = format!("{}/{folder}-{}", env!("CARGO_TARGET_TMPDIR"), std::process::id());
+    std::fs::create_dir(&folder).unwrap();
+    let output = ice_map().current_dir(&folder).args(args).output().unwrap();
+    let files = std::fs::read_dir(&folder).unwrap().map(|file| file.unwrap().file_name()).collect();
+    std::fs::remove_dir_all(folder).unwrap();
+    (output, files)
+}
+
+fn assert_only_prints_usage(folder: &str, args: &[&OsStr]) {
+    let (output, files) = run_in(folder, args);
+    assert!(files.is_empty(), "{args:?} wrote {files:?}");
+    assert!(!output.status.success() && output.stdout.is_empty(), "{args:?}");
+    assert!(output.stderr.starts_with(b"usage:"), "{args:?}");
+}
+
+#[test]
+fn a_mistyped_option_is_not_taken_for_the_pictures_name() {
+    for line in ["--screen-cloud", "--help", "-o 1 101 10"] {
+        assert_only_prints_usage("mistyped", &Vec::from_iter(line.split(' ').map(OsStr::new)));
+    }
+}
+
+#[test]
+fn a_picture_whose_name_begins_with_a_dash_can_be_given_as_a_path() {
+    let args = ["--screen-clouds", "./-o", "1", "101", "10"].map(OsStr::new);
+    let (output, files) = run_in("path", &args);
+    assert!(output.status.success());
+    assert_eq!(files, ["-o"]);
 }
