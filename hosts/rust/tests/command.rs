@@ -1,6 +1,7 @@
 use ice_map::arctic_grid;
 use ice_map::satellite::{receive, CLOUD};
 use std::ffi::{OsStr, OsString};
+use std::os::unix::ffi::OsStrExt;
 use std::process::{Command, Output};
 use stet_swaths::Mosaic;
 
@@ -101,4 +102,20 @@ fn a_picture_whose_name_begins_with_a_dash_can_be_given_as_a_path() {
     let (output, files) = run_in("path", &args);
     assert!(output.status.success());
     assert_eq!(files, ["-o"]);
+}
+
+#[test]
+fn any_other_argument_with_a_leading_dash_gets_the_usage_line_wherever_it_is() {
+    let mistakes: [&[u8]; 7] =
+        [b"-", b"--", b"-1", b"-screen-clouds", b"--screen-clouds=1", b"--Screen-Clouds", b"-\xff"];
+    let sound = ["map.ppm", "1", "101", "10", "--screen-clouds"].map(OsStr::new);
+    for mistake in mistakes.map(OsStr::from_bytes) {
+        for count in [4, 5, 1] {
+            for at in 0..count {
+                let mut args = sound[..count].to_vec();
+                args[at] = mistake;
+                assert_only_prints_usage("dashes", &args);
+            }
+        }
+    }
 }
