@@ -9,7 +9,7 @@ Build the crate, and run the small batch job in hosts/rust. It simulates five MO
     stet build --lib rust swaths.stet -o dist/rust
     cargo run --release --manifest-path hosts/rust/Cargo.toml -- dist/ice.ppm
 
-Add `--screen-clouds` to screen its simulated clouds, and print how many cells each pass cleared.
+Add `--screen-clouds` to screen its simulated clouds, and print how many cells each pass cleared. Any other argument that begins with a dash gets the usage line, so write `./-o` for a picture named `-o`.
 
 On four cores, a pass of 9 million pixels takes about a second on a 1 km grid of 31 million cells, and the job peaks at 1.7 GB. One of 145 million pixels takes 7 to 10 seconds and 5.7 GB on a 500 m grid.
 

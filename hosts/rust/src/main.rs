@@ -8,9 +8,14 @@ const SCREEN_OPTION: &str = "--screen-clouds";
 const USAGE: &str =
     "usage: ice_map [--screen-clouds] OUT.ppm [PASSES PIXELS_PER_ROW CELLS_PER_SIDE]";
 
-fn run(args: &[String]) -> Result<(), Box<dyn Error>> {
+fn run() -> Result<(), Box<dyn Error>> {
+    let args = std::env::args_os().skip(1).map(|arg| arg.into_string().map_err(|_| USAGE));
+    let args: Vec<String> = args.collect::<Result<_, _>>()?;
     let is_screened = args.iter().any(|arg| arg == SCREEN_OPTION);
     let args: Vec<_> = args.iter().filter(|&arg| arg != SCREEN_OPTION).collect();
+    if args.iter().any(|arg| arg.starts_with('-')) {
+        return Err(USAGE.into());
+    }
     let (path, passes, columns, side) = match args[..] {
         [path] => (path, 5, 1354, 1000),
         [path, passes, columns, side] => (path, passes.parse()?, columns.parse()?, side.parse()?),
@@ -47,7 +52,7 @@ fn run(args: &[String]) -> Result<(), Box<dyn Error>> {
 }
 
 fn main() -> ExitCode {
-    match run(&std::env::args().skip(1).collect::<Vec<_>>()) {
+    match run() {
         Ok(()) => ExitCode::SUCCESS,
         Err(error) => {
             eprintln!("{error}");
