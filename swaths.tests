@@ -751,3 +751,122 @@ test "after each pass the bytes agree with the lists, and neither order nor read
   expect mosaic.cells() == unread.cells() and mosaic.source_bytes() == unread.source_bytes()
   expect mosaic.category_bytes(0, fill) == unread.category_bytes(0, fill)
 }
+
+// The README's four positions, seen at 10°.
+const plain_pass = four_pixels(1, 0, 10.0, [250.0; 4], [0; 4])
+
+// Its cloudy pixels have been blanked, as many products do.
+const blanked = four_pixels(1, 0, 10.0, [250.0, 252.0, F32.nan(), F32.nan()], [0, 1, 4, 3])
+
+test "the screen misses cloudy pixels whose brightness is blanked" {
+  var mosaic = arctic_map([])
+  report = mosaic.add_sample(blanked)
+  expect report.skipped_pixels == 0 and report.covered_cells == 6
+
+  cell = cell_at(257, 189)
+  expect mosaic.categories(0)[cell] == 1 and mosaic.cloud_shares()[cell] == 0.0
+  expect F64(mosaic.brightness(0)[cell]).is_near(252.0, 0.001)
+  expect mosaic.sources()[cell_at(257, 188)] is none and mosaic.sources()[cell_at(258, 188)] is none
+}
+
+test "a layer that's never missing brings back a blanked pixel's flag and weight" {
+  var sample = copy blanked
+  sample.brightness.push([0.0, 0.0, 0.0, 0.0])
+  var mosaic = Mosaic.screened(arctic_grid, 2, 1, CloudScreen { layer: 0, values: [3, 4] })
+  expect mosaic.add_sample(sample).covered_cells == 8
+
+  (flags, kelvin, shares) = (mosaic.categories(0), mosaic.brightness(0), mosaic.cloud_shares())
+  (mostly, wholly, partly) = (cell_at(257, 189), cell_at(257, 188), cell_at(258, 189))
+  expect flags[mostly] == 3 and F64(kelvin[mostly]).is_near(252.0, 0.001)
+  expect F64(shares[mostly]).is_near(0.9840, 0.0001)
+  expect flags[wholly] == 3 and kelvin[wholly].is_nan() and shares[wholly] == 1.0
+  expect flags[partly] == 0 and F64(kelvin[partly]).is_near(250.729, 0.001)
+  expect F64(shares[partly]).is_near(0.2713, 0.0001)
+}
+
+test "a pass that overlaps itself is averaged, and its straighter look only wins as its own pass" {
+  slanted = four_pixels(1, 0, 60.0, [250.0; 4], [0; 4])
+  straight = four_pixels(2, 0, 5.0, [270.0; 4], [0; 4])
+  both = Sample {
+    ..slanted,
+    scanner: Scanner { ..slanted.scanner, rows_per_scan: 2 },
+    latitudes: slanted.latitudes + straight.latitudes,
+    longitudes: slanted.longitudes + straight.longitudes,
+    angles: slanted.angles + straight.angles,
+    brightness: [slanted.brightness[0] + straight.brightness[0]],
+    flags: slanted.flags + straight.flags,
+  }
+
+  var together = Mosaic.new(arctic_grid, 1, 1), apart = Mosaic.new(arctic_grid, 1, 1)
+  expect together.add_sample(both).skipped_pixels == 0
+  expect together.eight().all(seen => F64(seen.kelvin).is_near(260.0, 0.001))
+
+  for sample in [slanted, straight] { _ = apart.add_sample(sample) }
+  expect apart.eight().all(seen => seen.id == 2 and seen.kelvin == 270.0 and seen.angle == 5.0)
+}
+
+test "a fill value in brightness is averaged as a reading, and NaN isn't" {
+  var filled = Mosaic.new(arctic_grid, 1, 1), missing = Mosaic.new(arctic_grid, 1, 1)
+  _ = filled.add_sample(Sample { ..plain_pass, brightness: [[250.0, 250.0, 250.0, -999.0]] })
+  expect F64(filled.brightness(0)[cell_at(258, 189)]).is_near(139.442, 0.001)
+
+  _ = missing.add_sample(Sample { ..plain_pass, brightness: [[250.0, 250.0, 250.0, F32.nan()]] })
+  expect missing.eight().all(seen => seen.kelvin == 250.0)
+}
+
+test "a longitude may be a turn to the west, but is missing beyond 360°" {
+  var mosaic = Mosaic.new(arctic_grid, 1, 1)
+  expect mosaic.add_sample(Sample {
+    ..plain_pass,
+    longitudes: [370.0, 371.0, 370.0, 371.0],
+  }) fails :nothing_placed
+
+  expect mosaic.add_sample(Sample { ..plain_pass, longitudes: [-350.0, -349.0, -350.0, -349.0] })
+    == report_of_eight(won: 8, cleared: 0)
+  expect mosaic.eight().all(seen => seen.id == 1)
+}
+
+test "a position counts toward the three quarters even if its pixel has no reading" {
+  nan = F32.nan()
+  far_off = Sample {
+    ..plain_pass,
+    latitudes: [80.0, -80.0, -80.2, -80.2],
+    brightness: [[250.0, nan, nan, nan]],
+  }
+
+  half_near = Sample {
+    ..plain_pass,
+    latitudes: [80.0, 80.0, -80.2, -80.2],
+    brightness: [[nan, nan, 250.0, 250.0]],
+  }
+
+  var mosaic = Mosaic.new(arctic_grid, 1, 1)
+  expect mosaic.add_sample(half_near) fails :nothing_placed
+  expect mosaic.add_sample(far_off) == report_of_skipping(1)
+}
+
+test "a pass with several mistakes is refused for each in turn, until all are mended" {
+  var mosaic = Mosaic.new(arctic_grid, 1, 1)
+  _ = mosaic.add_sample(plain_pass)
+  plain_pass.lend(sound => {
+    var pass = Pass {
+      ..sound,
+      categories: [],
+      latitudes: sound.latitudes[..3],
+      longitudes: sound.longitudes[..2],
+      scanner: Scanner { ..sound.scanner, max_spacing: 50.0 },
+    }
+
+    expect mosaic.add(pass) fails :duplicate_id(1)
+    pass.id = 2
+    expect mosaic.add(pass) fails :wrong_layers(1, 1)
+    pass.categories = sound.categories
+    expect mosaic.add(pass) fails :partial_row
+    pass.latitudes = sound.latitudes
+    expect mosaic.add(pass) fails :wrong_size(:longitudes)
+    pass.longitudes = sound.longitudes
+    expect mosaic.add(pass) fails :nothing_placed
+    pass.scanner = sound.scanner
+    expect mosaic.add(pass).won_cells == 8
+  })
+}

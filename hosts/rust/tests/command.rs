@@ -90,6 +90,22 @@ fn assert_only_prints_usage(folder: &str, args: &[&OsStr]) {
 }
 
 #[test]
+fn with_no_passes_it_prints_nothing_and_draws_an_empty_map() {
+    let path = format!("{}/empty.ppm", env!("CARGO_TARGET_TMPDIR"));
+    let output = ice_map().args([&path, "0", "101", "10"]).output().unwrap();
+    assert!(output.status.success() && output.stdout.is_empty() && output.stderr.is_empty());
+    let picture = std::fs::read(path).unwrap();
+    assert_eq!(picture.strip_prefix(b"P6\n20 10\n255\n").unwrap(), [24, 24, 28].repeat(200));
+}
+
+#[test]
+fn a_scanner_with_too_few_pixels_is_refused_and_no_file_is_written() {
+    let (output, files) = run_in("narrow", &["map.ppm", "1", "100", "10"].map(OsStr::new));
+    assert!(!output.status.success() && output.stdout.is_empty() && files.is_empty());
+    assert_eq!(output.stderr, b"the simulated scanner needs at least 101 pixels per row\n");
+}
+
+#[test]
 fn a_mistyped_option_is_not_taken_for_the_pictures_name() {
     for line in ["--screen-cloud", "--help", "-o 1 101 10"] {
         assert_only_prints_usage("mistyped", &Vec::from_iter(line.split(' ').map(OsStr::new)));
