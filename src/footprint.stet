@@ -106,34 +106,38 @@ spec fn Swath.is_believable(self, row: Int, column: Int) -> Bool {
     or ((height == 1 or row % height != height - 1) and @is_beside(row, column, 1, 0, spacing))
   is_close_in_row
     and is_close_in_scan
-    and not @strays(row, column)
-    and (not @is_suspect(row / height)
-      or @starts_three(row - 2 * height, column)
-      or @starts_three(row - height, column)
-      or @starts_three(row, column))
+    and not @is_stray_by_rule(row, column)
+    and (not @is_suspect_by_rule(row / height) or @is_on_track_by_rule(row, column))
 }
 
-spec fn Swath.strays(self, row: Int, column: Int) -> Bool {
+spec fn Swath.max_scan_spacing_by_rule(self) -> F64 {
+  F64(@scanner.rows_per_scan) * @scanner.max_spacing
+}
+
+spec fn Swath.joins_next_scan_by_rule(self, row: Int, column: Int) -> Bool {
+  @is_near(row, column, @scanner.rows_per_scan, 0, @max_scan_spacing_by_rule())
+}
+
+spec fn Swath.is_stray_by_rule(self, row: Int, column: Int) -> Bool {
   height = @scanner.rows_per_scan
-  reach = F64(height) * @scanner.max_spacing
-  @is_beside(row - height, column, 2 * height, 0, 2.0 * reach)
-    and not @is_near(row - height, column, height, 0, reach)
-    and not @is_near(row, column, height, 0, reach)
+  @is_beside(row - height, column, 2 * height, 0, 2.0 * @max_scan_spacing_by_rule())
+    and not @joins_next_scan_by_rule(row - height, column)
+    and not @joins_next_scan_by_rule(row, column)
 }
 
-// Whether the same pixels of the next two scans follow on from this one.
-spec fn Swath.starts_three(self, row: Int, column: Int) -> Bool {
+spec fn Swath.is_on_track_by_rule(self, row: Int, column: Int) -> Bool {
   height = @scanner.rows_per_scan
-  reach = F64(height) * @scanner.max_spacing
-  @is_near(row, column, height, 0, reach) and @is_near(row + height, column, height, 0, reach)
+  [row - 2 * height, row - height, row].any(first => {
+    @joins_next_scan_by_rule(first, column) and @joins_next_scan_by_rule(first + height, column)
+  })
 }
 
-spec fn Swath.is_suspect(self, scan: Int) -> Bool {
+spec fn Swath.is_suspect_by_rule(self, scan: Int) -> Bool {
   height = @scanner.rows_per_scan
-  any row in scan * height..scan * height + height { @is_quarter_out_of_line(row) }
+  any row in scan * height..scan * height + height { @is_wrong_row_by_rule(row) }
 }
 
-spec fn Swath.is_quarter_out_of_line(self, row: Int) -> Bool {
+spec fn Swath.is_wrong_row_by_rule(self, row: Int) -> Bool {
   opaque
 
   claim if result { 0 <= row < @rows }
@@ -144,8 +148,8 @@ spec fn Swath.is_quarter_out_of_line(self, row: Int) -> Bool {
       >= columns.size
 }
 
-spec fn Swath.lies_out_of_line(self, row: Int, column: Int) -> Bool {
-  if not @strays(row, column) { return false }
+spec fn Swath.is_out_of_line_by_rule(self, row: Int, column: Int) -> Bool {
+  if not @is_stray_by_rule(row, column) { return false }
 
   before = @position(row - @scanner.rows_per_scan, column)
   after = @position(row + @scanner.rows_per_scan, column)
@@ -192,12 +196,11 @@ inline fn Swath.is_stray(self, row: Size, column: Size) -> Bool {
   height = @scanner.rows_per_scan
   if row < height or row + height >= @rows { return false }
 
-  reach = F64(height) * @scanner.max_spacing
-  here = @position(row, column)
+  (here, spacing) = (@position(row, column), @max_scan_spacing())
   (before, after) = (@position(row - height, column), @position(row + height, column))
-  not before.is_within(reach, here)
-    and not here.is_within(reach, after)
-    and before.is_beside(2.0 * reach, after)
+  not before.is_within(spacing, here)
+    and not here.is_within(spacing, after)
+    and before.is_beside(2.0 * spacing, after)
 }
 
 // For each scan, whether it's suspect. A wrong pixel isn't a stray if either of the two that it's
@@ -206,19 +209,19 @@ pub fn Swath.suspect_scans(self) -> List<Bool> {
   claim never panics
   claim @has_suspect_scans(result)
 
-  parallel.filled_by(@rows.ceil_div(@scanner.rows_per_scan), scan => @has_wrong_row(scan))
+  parallel.filled_by(@rows.ceil_div(@scanner.rows_per_scan), scan => @is_suspect(scan))
 }
 
 pub spec fn Swath.has_suspect_scans(self, scans: [Bool]) -> Bool {
   scans.size == @rows.ceil_div(@scanner.rows_per_scan)
-    and every scan, is_suspect in scans { is_suspect == @is_suspect(scan) }
+    and every scan, is_suspect in scans { is_suspect == @is_suspect_by_rule(scan) }
 }
 
-fn Swath.has_wrong_row(self, scan: Size) -> Bool {
+fn Swath.is_suspect(self, scan: Size) -> Bool {
   proved require scan * @scanner.rows_per_scan < @rows
 
   claim never panics
-  claim result == @is_suspect(scan)
+  claim result == @is_suspect_by_rule(scan)
 
   first = scan * @scanner.rows_per_scan
   for row in first..min(first + @scanner.rows_per_scan, @rows) {
@@ -234,7 +237,7 @@ fn Swath.is_wrong_row(self, row: Size) -> Bool {
   proved require row < @rows
 
   claim never panics
-  claim result == @is_quarter_out_of_line(row)
+  claim result == @is_wrong_row_by_rule(row)
 
   var count = 0
   for column in 0..@scanner.columns {
@@ -249,7 +252,7 @@ fn Swath.is_wrong_row(self, row: Size) -> Bool {
 inline fn Swath.is_out_of_line(self, row: Size, column: Size) -> Bool {
   proved require @has(row, column)
 
-  claim result == @lies_out_of_line(row, column)
+  claim result == @is_out_of_line_by_rule(row, column)
 
   if not @is_stray(row, column) { return false }
 
@@ -273,9 +276,12 @@ inline fn Swath.joins_next_scan(self, row: Int, column: Size) -> Bool {
   height = @scanner.rows_per_scan
   if row < 0 or row + height >= @rows { return false }
 
-  reach = F64(height) * @scanner.max_spacing
-  @position(row, column).is_within(reach, @position(row + height, column))
+  @position(row, column).is_within(@max_scan_spacing(), @position(row + height, column))
 }
+
+// The same pixels of two successive scans are closer than this, unless one is wrong or there's a
+// gap between them.
+inline fn Swath.max_scan_spacing(self) -> F64 { F64(@scanner.rows_per_scan) * @scanner.max_spacing }
 
 inline fn Swath.position(self, row: Size, column: Size) -> Position {
   @positions[row * @scanner.columns + column]

@@ -50,7 +50,8 @@ test "a missing or corrupt position has no footprint, and doesn't change its nei
   expect swath.size_at(row, column) == if row == 2 and column == 2 { none } else { (10.0, 10.0) }
 }
 
-// Which scans of two rows have footprints, if they start at these places. A scan's reach is 200.
+// Which scans of two rows have footprints, if they start at these places. Its max_scan_spacing
+// is 200.
 fn placed_scans(starts: [F32]) -> List<Bool> {
   swath = lattice([0.0, 10.0], starts.flat_map(y => [y, y + 10.0]), rows_per_scan: 2)
   List.filled_by(starts.size, scan => swath.size_at(2 * scan + 1, 1) is not none)
@@ -114,7 +115,7 @@ type Width = Size where 4 <= it <= 12
 type Height = Size where 1 <= it <= 5
 type Few = Size where it <= 3
 
-// Its pixels are 40 apart, and a scan's reach is 100 for each of its rows.
+// Its pixels are 40 apart, and its max_scan_spacing is 100 for each of a scan's rows.
 fn even_swath(columns: Size, rows: Size, rows_per_scan: Size) -> Swath {
   places = List.filled_by(max(columns, rows), at => F32(40 * at))
   lattice(places[..columns], places[..rows], rows_per_scan)

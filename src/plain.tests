@@ -43,9 +43,9 @@ fn is_stray(sample: Sample, grid: Grid, row: Int, column: Int) -> Bool {
     place(sample, grid, row + down, column)
   }) else return false
 
-  reach = F64(height) * sample.scanner.max_spacing
+  limit = F64(height) * sample.scanner.max_spacing
   nearest = min(length(minus(here, before)), length(minus(here, after)))
-  nearest >= reach > length(minus(after, before)) / 2.0 > 0.0
+  nearest >= limit > length(minus(after, before)) / 2.0 > 0.0
 }
 
 fn meters_to(sample: Sample, grid: Grid, row: Int, column: Int, down: Int) -> F64? {
@@ -73,9 +73,9 @@ fn suspect_scans(sample: Sample, grid: Grid) -> Set<Int> {
 
 fn is_on_track(sample: Sample, grid: Grid, row: Int, column: Int) -> Bool {
   height = sample.scanner.rows_per_scan
-  reach = F64(height) * sample.scanner.max_spacing
+  limit = F64(height) * sample.scanner.max_spacing
   [-2, -1, 0].any(first => [first, first + 1].all(scan => {
-    meters_to(sample, grid, row + scan * height, column, height) is some(apart) and apart < reach
+    meters_to(sample, grid, row + scan * height, column, height) is some(apart) and apart < limit
   }))
 }
 
