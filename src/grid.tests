@@ -1,4 +1,4 @@
-import ./footprint { Step }
+import ./positions { Step }
 import ./projection { Point, wgs84 }
 
 const grid = Grid {

@@ -1,11 +1,12 @@
 // A pass laid on a grid. Its `weight` says what each pixel means to each cell, with no tiles or
 // order of work, and the claims about resampling are stated in those terms.
 
-import ./footprint { Swath, place_of }
 import ./grid { Ellipse, Grid, footprint_reaches_own_cell, small_footprint_stays_near }
 import ./pass { Angle, Pass, beyond_horizon }
+import ./positions { Positions, place_of }
 import ./reach { is_ordinary }
 import ./screen { Screen, screen_fits }
+import ./swath { Swath }
 import ./window { Window }
 
 pub type Scene {
@@ -13,12 +14,10 @@ pub type Scene {
   pub readonly grid: Grid,
   pub readonly screen: Screen?,
   swath: Swath,
-  suspect_scans: List<Bool>,
   sweep_angles: List<Angle>,
 }
-  claim @pass.is_whole() and @swath.has_shape_of(@pass)
-  claim @swath.places(@pass, @grid.projection) and @pass.has_sweep_angles(@sweep_angles)
-  claim @swath.has_suspect_scans(@suspect_scans)
+  claim @pass.is_whole() and @swath.positions.has_shape_of(@pass)
+  claim @swath.positions.places(@pass, @grid.projection) and @pass.has_sweep_angles(@sweep_angles)
   claim screen_fits(@screen, @pass.categories.size)
 
 pub fn Scene.new(pass: Pass, grid: Grid, screen: Screen? = none) -> Scene {
@@ -27,17 +26,10 @@ pub fn Scene.new(pass: Pass, grid: Grid, screen: Screen? = none) -> Scene {
   claim never panics except [beyond_horizon]
   claim identical(result.pass, pass) and identical(result.grid, grid)
   claim identical(result.screen, screen)
-  claim identical(result.swath, Swath.new(pass, grid.projection))
+  claim identical(result.swath, Swath.new(Positions.new(pass, grid.projection)))
 
-  swath = Swath.new(pass, grid.projection)
-  Scene {
-    pass,
-    grid,
-    screen,
-    swath,
-    suspect_scans: swath.suspect_scans(),
-    sweep_angles: pass.sweep_angles(),
-  }
+  swath = Swath.new(Positions.new(pass, grid.projection))
+  Scene { pass, grid, screen, swath, sweep_angles: pass.sweep_angles() }
 }
 
 pub fn Scene.pixel_count(self) -> Size { @pass.latitudes.size }
@@ -51,7 +43,7 @@ pub spec fn Scene.placed(self, pixel: Int) -> Ellipse? {
   if not (0 <= pixel < @pixel_count()) { return none }
   if not (@pass.has_reading(pixel) and @pass.has_angle(pixel)) { return none }
   pixels = @pass.window()
-  @grid.ellipse(try @swath.footprint(pixels.row_of(pixel), pixels.column_of(pixel), @suspect_scans))
+  @grid.ellipse(try @swath.footprint(pixels.row_of(pixel), pixels.column_of(pixel)))
 }
 
 // For each pixel, whether it's placed.
@@ -83,15 +75,16 @@ fn Scene.misses_grid(self) -> Bool {
   claim never panics
   claim result == @lies_elsewhere()
 
-  proof unfold @swath.places(@pass, @grid.projection)
+  proof unfold @swath.positions.places(@pass, @grid.projection)
   var has_position = false
   for pixel in 0..@pixel_count() {
-    invariant has_position == any earlier in 0..pixel { @swath.point(earlier) is not none }
+    invariant has_position
+      == any earlier in 0..pixel { @swath.positions.point(earlier) is not none }
     invariant every earlier in 0..pixel {
-      if @swath.point(earlier) is some(point) { not @grid.has(point) }
+      if @swath.positions.point(earlier) is some(point) { not @grid.has(point) }
     }
 
-    point = @swath.point(pixel) else continue
+    point = @swath.positions.point(pixel) else continue
     if @grid.has(point) { return false }
     has_position = true
   }
@@ -183,7 +176,7 @@ pub inline fn Scene.ellipse(self, row: Size, column: Size) -> Ellipse? {
 
   pixel = @pass.window().index(row, column)
   if not @pass.has_reading(pixel) or not @pass.has_angle(pixel) { return none }
-  @grid.ellipse(try @swath.footprint(row, column, @suspect_scans))
+  @grid.ellipse(try @swath.footprint(row, column))
 }
 
 pub fn Scene.angle(self, pixel: Size) -> Angle {
@@ -276,7 +269,7 @@ proof fn pixel_reaches_where_it_lies(scene: Scene, pixel: Size, cell: Size) {
   (pixels, cells) = (scene.pass.window(), scene.grid.window())
   (row, column) = (cells.row_of(cell), cells.column_of(cell))
   spacing = scene.pass.scanner.max_spacing
-  found = scene.swath.footprint(pixels.row_of(pixel), pixels.column_of(pixel), scene.suspect_scans)
+  found = scene.swath.footprint(pixels.row_of(pixel), pixels.column_of(pixel))
   if found is some(footprint) {
     if scene.reaches(pixel, cell) {
       small_footprint_stays_near(scene.grid, footprint, spacing, row, column)
