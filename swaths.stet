@@ -1,43 +1,20 @@
 // Resamples a scanning satellite's passes onto a polar grid.
 
+part src/refusal
+
 import ./src/composite {
   Composite, SourceBytes, TooManySources, clear_looks_are_kept, same_looks_give_the_same_image,
   too_many_passes, won_cells_show_the_scene,
 }
 import ./src/counting { add_up }
+import ./src/coverage { Coverage }
 import ./src/grid { Grid }
 import ./src/pass { Array, Pass, beyond_horizon, in_degrees }
+import ./src/positions { place_of }
+import ./src/projection { Pole, is_position }
 import ./src/resample { resample }
 import ./src/scene { Scene, pixels_reach_where_they_lie }
 import ./src/screen { CloudScreen, Screen, screen_fits }
-
-// Why a pass was refused.
-pub type Problem =
-  // A pass with this id was already added.
-  | duplicate_id(Int)
-  // The pass doesn't have the same layers as the mosaic, which has this many of each kind.
-  | wrong_layers(brightness: Size, categories: Size)
-  // The number of latitudes isn't a multiple of the scanner's columns.
-  | partial_row
-  // This array doesn't have one value for each latitude.
-  | wrong_size(Array)
-  // The pass has readings, but not one of them could be placed. A pass that has positions is
-  // accepted instead if they're all off the grid, or at least three quarters of them are in the
-  // other hemisphere.
-  | nothing_placed
-
-Problem is Shown {
-  fn text(self) -> Text {
-    match self {
-      :duplicate_id(id) => "pass {id} was already added"
-      :wrong_layers(brightness, categories) =>
-        "the pass must have {brightness} brightness and {categories} category layers"
-      :partial_row => "the number of latitudes isn't a multiple of the scanner's columns"
-      :wrong_size(array) => "{array} must have one value for each latitude"
-      :nothing_placed => "no pixel has a position, a viewing angle and neighbors within max_spacing"
-    }
-  }
-}
 
 // What adding a pass did.
 pub data Report {
@@ -106,7 +83,7 @@ export fn Mosaic.screened(
 // it was.
 export fn Mosaic.add(edit self, pass: Pass) -> Report fails Problem {
   spec scene = Scene.new(pass, old @grid, old @screen)
-  spec spread = resample(pass, old @grid, old @screen)
+  spec spread = resample(scene)
 
   // The best look wins each cell, and brings all of its layers with it.
   claim if succeeds { @composite.draws_on(old @composite, pass, spread.patches) }
@@ -199,29 +176,15 @@ export fn Mosaic.add(edit self, pass: Pass) -> Report fails Problem {
       and result.cleared_cells == @composite.cells_cleared(old @composite)
   }
 
-  // A pass that misses the grid, or is over the other hemisphere, is never refused for what the map
-  // does to its pixels.
-  claim fails
-    == ((old self).refusal(pass) is not none
-      or (not scene.placed_pixels().has(true)
-        and scene.skipped_pixels().has(true)
-        and not scene.lies_elsewhere()
-        and not pass.lies_opposite(old @grid.projection.pole)))
-  claim if fails Problem(problem) { problem == ((old self).refusal(pass) else :nothing_placed) }
+  claim fails == (not (old self).fits(pass) or has_nothing_placed(scene))
+  claim if fails Problem(problem) { (old self).bears_out(problem, pass) }
   claim if fails { identical(self, old self) }
   claim never panics except [beyond_horizon, too_many_passes]
 
-  if @refusal(pass) is some(problem) { fail problem }
-
-  // Skipping every pixel is most likely a mistake in units, which would otherwise just leave the
-  // map blank. But far from its pole, the map itself stretches sound pixels beyond max_spacing.
-  coverage = resample(pass, @grid, @screen)
-  is_all_skipped = coverage.placed_pixels == 0 and coverage.skipped_pixels > 0
-  prove is_all_skipped == (not scene.placed_pixels().has(true) and scene.skipped_pixels().has(true))
-  if is_all_skipped and not Scene.new(pass, @grid, @screen).is_far_off() { fail :nothing_placed }
-
+  coverage = @admit(pass)
   gains = @composite.overlay(pass, coverage.patches)
   proof {
+    prove identical(coverage.patches, spread.patches)
     won_cells_show_the_scene(@composite, old @composite, scene, coverage.patches)
     pixels_reach_where_they_lie(scene)
     clear_looks_are_kept(@composite, old @composite, scene, coverage.patches)
@@ -233,37 +196,6 @@ export fn Mosaic.add(edit self, pass: Pass) -> Report fails Problem {
     won_cells: gains.won,
     cleared_cells: gains.cleared,
   }
-}
-
-fn Mosaic.refusal(self, pass: Pass) -> Problem? {
-  spec pixels = pass.latitudes.size
-  claim (result is none)
-    == (not @composite.has_pass(pass.id)
-      and pass.brightness.size == @composite.brightness_layers()
-      and pass.categories.size == @composite.category_layers()
-      and pass.is_whole())
-
-  // The reason that it gives is true.
-  claim if result is some(problem) {
-    match problem {
-      :duplicate_id(id) => id == pass.id and @composite.has_pass(id)
-      :wrong_layers(bright, flags) => bright == @composite.brightness_layers()
-        and flags == @composite.category_layers()
-        and (pass.brightness.size != bright or pass.categories.size != flags)
-      :partial_row => pixels % pass.scanner.columns != 0
-      :wrong_size(array) => pass.size_of(array) is some(size) and size != pixels
-      :nothing_placed => false
-    }
-  }
-
-  (brightness, categories) = (@composite.brightness_layers(), @composite.category_layers())
-  if @composite.has_pass(pass.id) { return :duplicate_id(pass.id) }
-  if pass.brightness.size != brightness or pass.categories.size != categories {
-    return :wrong_layers(brightness, categories)
-  }
-
-  if pass.latitudes.size % pass.scanner.columns != 0 { return :partial_row }
-  :wrong_size(try pass.mismatched_array())
 }
 
 // The id of the pass that supplied each cell, or none where the cell is empty.

@@ -1,6 +1,6 @@
 // What the caller supplies for one pass of a satellite, and how steeply each pixel was seen.
 
-import ./projection { Length, Pole }
+import ./projection { Length }
 import ./window { Window }
 
 const mean_earth_radius = 6_371_000.0
@@ -110,49 +110,6 @@ pub fn Pass.has_reading(self, pixel: Size) -> Bool {
   claim never panics
 
   @brightness.is_empty() or @brightness.any(layer => layer[pixel].is_finite())
-}
-
-spec fn Pass.has_position(self, pixel: Int) -> Bool {
-  @latitudes.get(pixel) is some(latitude)
-    and @longitudes.get(pixel) is some(longitude)
-    and -90.0 <= latitude <= 90.0
-    and -360.0 <= longitude <= 360.0
-}
-
-// Whether the pixel has a position in the hemisphere that the pole isn't in. The equator is in
-// neither.
-spec fn Pass.is_opposite(self, pole: Pole, pixel: Int) -> Bool {
-  @has_position(pixel) and match pole {
-    :north => @latitudes[pixel] < 0.0
-    :south => @latitudes[pixel] > 0.0
-  }
-}
-
-// Whether the pass has positions, and at least three quarters of them are in the other hemisphere.
-pub spec fn Pass.lies_opposite(self, pole: Pole) -> Bool {
-  opaque
-
-  pixels = range_list(0, @latitudes.size)
-  positions = pixels.count(pixel => @has_position(pixel))
-  positions > 0 and 4 * pixels.count(pixel => @is_opposite(pole, pixel)) >= 3 * positions
-}
-
-pub fn Pass.is_over_other_hemisphere(self, pole: Pole) -> Bool {
-  proved require @is_whole()
-
-  claim never panics
-  claim result == @lies_opposite(pole)
-
-  var positions = 0, opposite = 0
-  for pixel, latitude in @latitudes {
-    if latitude.abs() <= 90.0 and @longitudes[pixel].abs() <= 360.0 {
-      positions += 1
-      poleward = if pole is :north { latitude } else { -latitude }
-      if poleward < 0.0 { opposite += 1 }
-    }
-  }
-
-  positions > 0 and 4 * opposite >= 3 * positions
 }
 
 // The satellite's angle from the zenith, seen from the ground, in hundredths of a degree.

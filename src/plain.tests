@@ -5,6 +5,7 @@ import ./grid { Grid }
 import ./projection { Pole }
 import ./resample { resample }
 import ./samples { Sample, bow_tie, polar_grid }
+import ./scene { Scene }
 import ./screen { CloudScreen, Screen }
 
 data Vector { x: F64, y: F64 }
@@ -120,7 +121,7 @@ fn expect_same(sample: Sample, grid: Grid, cloud: List<u8>?) {
     .filter_map(s => s)
   cloudy = sample.flags.map(flag => cloud?.has(flag) == true)
   screen = cloud.map(values => Screen.new(CloudScreen { layer: 0, values }))
-  coverage = sample.lend(pass => resample(pass, grid, screen))
+  coverage = sample.lend(pass => resample(Scene.new(pass, grid, screen)))
   expect coverage.placed_pixels == spots.size
   expect coverage.placed_pixels + coverage.skipped_pixels
     == List.filled_by(sample.latitudes.size, at => at).count(at => has_reading(sample, at))

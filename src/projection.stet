@@ -34,6 +34,11 @@ pub data Projection {
 // A place on the map, in meters from the pole.
 pub data Point { x: F64, y: F64 }
 
+// Whether the two name a place on Earth. NaN and fill values don't.
+pub inline fn is_position(latitude: F64, longitude: F64) -> Bool {
+  -90.0 <= latitude <= 90.0 and -360.0 <= longitude <= 360.0
+}
+
 // Returns where a latitude and longitude in degrees lie on the map. Returns none for NaN, a
 // latitude beyond ±90, a longitude beyond ±360, or the opposite pole.
 export fn Projection.locate(self, latitude: F64, longitude: F64) -> Point? {
@@ -62,7 +67,8 @@ pub fn Projector.new(projection: Projection) -> Projector {
 pub fn Projector.locate(self, latitude: F64, longitude: F64) -> Point? {
   toward_pole = if @projection.pole is :north { 1.0 } else { -1.0 }
   poleward = latitude * toward_pole
-  if not (-90.0 < poleward <= 90.0 and -360.0 <= longitude <= 360.0) { return none }
+  is_opposite_pole = poleward == -90.0
+  if not is_position(latitude, longitude) or is_opposite_pole { return none }
 
   distance = @distance_from_pole(poleward.to_radians())
   if not distance.is_finite() { return none }  // It's within centimeters of the opposite pole.

@@ -5,25 +5,21 @@
 import parallel
 import ./counting { add_up, count_before, count_ends, count_in, count_steps, squares_add_up }
 import ./coverage { Coverage, Patch, are_right }
-import ./grid { Grid }
 import ./means { max_tile_side }
-import ./pass { Pass, beyond_horizon }
+import ./pass { Pass }
 import ./scene { Scene }
-import ./screen { Screen, screen_fits }
 import ./sums { Sums }
 import ./tiling { Tiling }
 import ./window { Window }
 
-pub fn resample(pass: Pass, grid: Grid, screen: Screen? = none) -> Coverage {
-  proved require pass.is_whole(), screen_fits(screen, pass.categories.size)
-
-  claim never panics except [beyond_horizon]
-  claim are_right(result.patches, Scene.new(pass, grid, screen))
-  claim result.counts_pixels_of(Scene.new(pass, grid, screen))
+pub fn resample(scene: Scene) -> Coverage {
+  claim never panics
+  claim are_right(result.patches, scene)
+  claim result.counts_pixels_of(scene)
 
   // A small grid still needs a tile for each core.
-  tile_side = (max(grid.columns, grid.rows) / 16).clamp(8, max_tile_side)
-  resample_in_tiles(Scene.new(pass, grid, screen), tile_side)
+  tile_side = (max(scene.grid.columns, scene.grid.rows) / 16).clamp(8, max_tile_side)
+  resample_in_tiles(scene, tile_side)
 }
 
 fn resample_in_tiles(scene: Scene, tile_side: Size) -> Coverage {

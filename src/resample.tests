@@ -1,4 +1,5 @@
 import ./coverage { Cloud, Hit }
+import ./grid { Grid }
 import ./projection { Pole }
 import ./samples { Sample, bow_tie, polar_grid }
 import ./screen { CloudScreen, Screen }
@@ -22,7 +23,7 @@ fn Coverage.cells(self, grid: Grid) -> List<Cell?> {
 }
 
 fn cells_of(sample: Sample, grid: Grid) -> List<Cell?> {
-  sample.lend(pass => resample(pass, grid).cells(grid))
+  sample.lend(pass => resample(Scene.new(pass, grid)).cells(grid))
 }
 
 // The center of a cell, in kilometers from the pole.
@@ -81,7 +82,7 @@ test "a corrupt position is skipped, and paints nothing" {
   var sample = bow_tie(21, 20, 10, 0.0)
   sample.latitudes[94] = 89.5
   grid = polar_grid(130, 1000.0)
-  coverage = sample.lend(pass => resample(pass, grid))
+  coverage = sample.lend(pass => resample(Scene.new(pass, grid)))
   expect coverage.placed_pixels == 419 and coverage.skipped_pixels == 1
   for at, found in coverage.cells(grid) {
     (x, y) = center(grid, at)
@@ -95,5 +96,5 @@ test "the size of the tiles makes no difference" {
   side = each(1, 7, 64)
   screen = each(none, some(Screen.new(CloudScreen { layer: 0, values: [10, 30] })))
   tiled = sample.lend(pass => resample_in_tiles(Scene.new(pass, grid, screen), side).cells(grid))
-  expect tiled == sample.lend(pass => resample(pass, grid, screen).cells(grid))
+  expect tiled == sample.lend(pass => resample(Scene.new(pass, grid, screen)).cells(grid))
 }

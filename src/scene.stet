@@ -4,6 +4,7 @@
 import ./grid { Ellipse, Grid, footprint_reaches_own_cell, small_footprint_stays_near }
 import ./pass { Angle, Pass, beyond_horizon }
 import ./positions { Positions, place_of }
+import ./projection { Point }
 import ./reach { is_ordinary }
 import ./screen { Screen, screen_fits }
 import ./swath { Swath }
@@ -34,6 +35,16 @@ pub fn Scene.new(pass: Pass, grid: Grid, screen: Screen? = none) -> Scene {
 
 pub fn Scene.pixel_count(self) -> Size { @pass.latitudes.size }
 
+// Where the pixel says that it lies on the map, even if it's skipped.
+pub fn Scene.place(self, pixel: Size) -> Point? {
+  proved require pixel < @pixel_count()
+
+  claim identical(result, place_of(@pass, @grid.projection, pixel))
+
+  proof unfold @swath.positions.places(@pass, @grid.projection)
+  @swath.positions.point(pixel)
+}
+
 // A pixel is placed on the grid if it has a reading, a viewing angle and a footprint.
 pub spec fn Scene.placed(self, pixel: Int) -> Ellipse? {
   opaque
@@ -54,42 +65,6 @@ pub spec fn Scene.placed_pixels(self) -> [Bool] {
 // For each pixel, whether it has a reading and yet isn't placed.
 pub spec fn Scene.skipped_pixels(self) -> [Bool] {
   range_list(0, @pixel_count()).map(pixel => @pass.has_reading(pixel) and @placed(pixel) is none)
-}
-
-// Whether the pass has positions, and they all lie off the grid.
-pub spec fn Scene.lies_elsewhere(self) -> Bool {
-  (any pixel in 0..@pixel_count() { place_of(@pass, @grid.projection, pixel) is not none })
-    and every pixel in 0..@pixel_count() {
-      if place_of(@pass, @grid.projection, pixel) is some(point) { not @grid.has(point) }
-    }
-}
-
-pub fn Scene.is_far_off(self) -> Bool {
-  claim never panics
-  claim result == (@lies_elsewhere() or @pass.lies_opposite(@grid.projection.pole))
-
-  @misses_grid() or @pass.is_over_other_hemisphere(@grid.projection.pole)
-}
-
-fn Scene.misses_grid(self) -> Bool {
-  claim never panics
-  claim result == @lies_elsewhere()
-
-  proof unfold @swath.positions.places(@pass, @grid.projection)
-  var has_position = false
-  for pixel in 0..@pixel_count() {
-    invariant has_position
-      == any earlier in 0..pixel { @swath.positions.point(earlier) is not none }
-    invariant every earlier in 0..pixel {
-      if @swath.positions.point(earlier) is some(point) { not @grid.has(point) }
-    }
-
-    point = @swath.positions.point(pixel) else continue
-    if @grid.has(point) { return false }
-    has_position = true
-  }
-
-  has_position
 }
 
 // How much the pixel weighs in the cell.
