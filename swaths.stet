@@ -85,9 +85,32 @@ export fn Mosaic.add(edit self, pass: Pass) -> Report fails Problem {
   spec scene = Scene.new(pass, old @grid, old @screen)
   spec spread = resample(scene)
 
+  // Refusals, and what stays as it was.
+  //
+  // A pass is refused just when it has to be, for a true reason, and then changes nothing.
+  claim fails == (not (old self).fits(pass) or has_nothing_placed(scene))
+  claim if fails Problem(problem) { (old self).bears_out(problem, pass) }
+  claim if fails { identical(self, old self) }
+  claim never panics except [beyond_horizon, too_many_passes]
+  claim identical(@grid, old @grid) and identical(@screen, old @screen)
+
+  // The ids that are taken are just those of the passes that were accepted.
+  claim every id: Int {
+    @composite.has_pass(id) == ((old @composite).has_pass(id) or (succeeds and id == pass.id))
+  }
+
+  // Which pass supplies a cell.
+  //
   // The best look wins each cell, and brings all of its layers with it.
   claim if succeeds { @composite.draws_on(old @composite, pass, spread.patches) }
   claim if succeeds { @composite.misses_nothing(pass, spread.patches) }
+
+  // A cell never goes blank, and only ever comes to name this pass.
+  claim if succeeds {
+    every cell in 0..@composite.cell_count() {
+      @sources()[cell] == (old self).sources()[cell] or @sources()[cell] == pass.id
+    }
+  }
 
   // The pass leaves no hole where a pixel reaches, and paints nothing where none does.
   claim if succeeds {
@@ -107,6 +130,8 @@ export fn Mosaic.add(edit self, pass: Pass) -> Report fails Problem {
     }
   }
 
+  // What a cell holds.
+  //
   // A cell that names the pass has all of its values from pixels that reach it. If it's clear, its
   // brightness is from clear ones.
   claim if succeeds {
@@ -115,16 +140,23 @@ export fn Mosaic.add(edit self, pass: Pass) -> Report fails Problem {
     }
   }
 
-  // No smears: however corrupt the other positions are, such a cell lies near one of the pixels.
-  claim if succeeds and scene.has_ordinary_spacing() {
-    every cell in 0..@composite.cell_count() {
-      if @sources()[cell] == pass.id {
-        any pixel in 0..scene.pixel_count() { scene.is_near(pixel, cell) }
+  // No category is made up. A cell keeps its pass and its value, or gets a value from this pass.
+  claim if succeeds {
+    every layer in 0..@composite.category_layers() {
+      every cell in 0..@composite.cell_count() {
+        (@composite.look(cell) == (old @composite).look(cell)
+            and @composite.category_at(layer, cell) == (old @composite).category_at(layer, cell))
+          or (@composite.look(cell)?.id == pass.id
+            and @composite.category_at(layer, cell) is some(value)
+            and pass.categories[layer].has(value))
       }
     }
   }
 
-  // Nor can a smear hide inside the swath: a pixel has no say in any cell that's far from it.
+  // Where ice is drawn.
+  //
+  // No smears: however corrupt the other positions are, a pixel has no say in any cell that's far
+  // from it. A cell that names the pass shows a pixel that reaches it, and so lies near that one.
   claim if succeeds and scene.has_ordinary_spacing() {
     every cell in 0..@composite.cell_count() {
       every pixel in 0..scene.pixel_count() {
@@ -142,44 +174,15 @@ export fn Mosaic.add(edit self, pass: Pass) -> Report fails Problem {
     }
   }
 
-  // A cell never goes blank, and only ever comes to name this pass.
-  claim if succeeds {
-    every cell in 0..@composite.cell_count() {
-      @sources()[cell] == (old self).sources()[cell] or @sources()[cell] == pass.id
-    }
-  }
-
-  // The ids that are taken are just those of the passes that were accepted.
-  claim every id: Int {
-    @composite.has_pass(id) == ((old @composite).has_pass(id) or (succeeds and id == pass.id))
-  }
-
-  claim identical(@grid, old @grid) and identical(@screen, old @screen)
-
-  // No category is made up. A cell keeps its pass and its value, or gets a value from this pass.
-  claim if succeeds {
-    every layer in 0..@composite.category_layers() {
-      every cell in 0..@composite.cell_count() {
-        (@composite.look(cell) == (old @composite).look(cell)
-            and @composite.category_at(layer, cell) == (old @composite).category_at(layer, cell))
-          or (@composite.look(cell)?.id == pass.id
-            and @composite.category_at(layer, cell) is some(value)
-            and pass.categories[layer].has(value))
-      }
-    }
-  }
-
+  // The report.
+  //
+  // Its four counts are exact.
   claim if succeeds {
     result.skipped_pixels == scene.skipped_pixels().count(is_skipped => is_skipped)
       and result.covered_cells == scene.reached_cells().count(is_reached => is_reached)
       and result.won_cells == @composite.cells_of(pass.id)
       and result.cleared_cells == @composite.cells_cleared(old @composite)
   }
-
-  claim fails == (not (old self).fits(pass) or has_nothing_placed(scene))
-  claim if fails Problem(problem) { (old self).bears_out(problem, pass) }
-  claim if fails { identical(self, old self) }
-  claim never panics except [beyond_horizon, too_many_passes]
 
   coverage = @admit(pass)
   gains = @composite.overlay(pass, coverage.patches)
