@@ -66,12 +66,6 @@ fn cells_first_seen_clear() -> Vec<usize> {
     counts
 }
 
-#[test]
-fn explains_its_arguments() {
-    let output = ice_map().output().unwrap();
-    assert!(!output.status.success() && output.stderr.starts_with(b"usage:"));
-}
-
 /// Runs the job in an empty folder, and also returns the names of the files that it left there.
 fn run_in(folder: &str, args: &[&OsStr]) -> (Output, Vec<OsString>) {
     let folder = format!("{}/{folder}-{}", env!("CARGO_TARGET_TMPDIR"), std::process::id());
@@ -103,6 +97,11 @@ fn a_scanner_with_too_few_pixels_is_refused_and_no_file_is_written() {
     let (output, files) = run_in("narrow", &["map.ppm", "1", "100", "10"].map(OsStr::new));
     assert!(!output.status.success() && output.stdout.is_empty() && files.is_empty());
     assert_eq!(output.stderr, b"the simulated scanner needs at least 101 pixels per row\n");
+}
+
+#[test]
+fn with_no_arguments_it_prints_the_usage_line() {
+    assert_only_prints_usage("nothing", &[]);
 }
 
 #[test]

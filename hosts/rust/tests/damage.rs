@@ -1,10 +1,13 @@
 //! The batch job's first pass at its full size, with wrong positions and lost rows.
 
+mod common;
+
+use common::{contents, mosaic_of};
 use ice_map::arctic_grid;
 use ice_map::satellite::receive;
 use std::ops::Range;
 use std::sync::LazyLock;
-use stet_swaths::{Mosaic, Pass, Report};
+use stet_swaths::{Pass, Report};
 
 const COLUMNS: usize = 1354;
 static PASS: LazyLock<Pass> = LazyLock::new(|| receive(0, COLUMNS));
@@ -40,11 +43,8 @@ fn moved(pass: &Pass, pixels: &[usize], degrees: f32) -> Pass {
 
 /// The report and the map that the pass gives alone.
 fn outcome(pass: &Pass) -> (Report, impl PartialEq) {
-    let mut mosaic = Mosaic::new(&arctic_grid(1400), 1, 1).unwrap();
-    let report = mosaic.add(pass).unwrap();
-    let bits = |layer: Vec<f32>| layer.into_iter().map(f32::to_bits).collect::<Vec<_>>();
-    let floats = (bits(mosaic.brightness(0).unwrap()), bits(mosaic.view_angles().unwrap()));
-    (report, (floats, mosaic.categories(0).unwrap(), mosaic.source_bytes().unwrap()))
+    let mut mosaic = mosaic_of(&arctic_grid(1400), None, &[]);
+    (mosaic.add(pass).unwrap(), contents(&mosaic))
 }
 
 /// Moving the `wrong` pixels by 90° must give just what leaving out their positions does.
@@ -53,6 +53,19 @@ fn assert_skipped_as_if_missing(pass: &Pass, wrong: &[usize], skipped: i64) {
     let found = outcome(&moved(pass, wrong, 90.0));
     assert_eq!(found.0.skipped_pixels, skipped);
     assert!(found == outcome(&moved(pass, wrong, f32::NAN)));
+}
+
+#[test]
+fn a_scan_that_is_moved_whole_is_skipped_like_one_that_is_missing() {
+    let [shifted, missing] = [3.0, f32::NAN].map(|degrees| {
+        let mut pass = PASS.clone();
+        for pixel in whole_rows(3000..3010) {
+            pass.latitudes[pixel] -= degrees;
+        }
+        outcome(&pass)
+    });
+    assert_eq!(shifted.0.skipped_pixels, 13_540);
+    assert!(shifted == missing);
 }
 
 #[test]

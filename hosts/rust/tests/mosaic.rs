@@ -1,3 +1,6 @@
+mod common;
+
+use common::{contents, mosaic_of};
 use ice_map::arctic_grid;
 use ice_map::satellite::{degrees_off_track, receive, CLOUD, ICE, WATER};
 use std::time::{Duration, UNIX_EPOCH};
@@ -6,23 +9,6 @@ use stet_swaths::{
     stet, Array, CloudScreen, Grid, LegendEntry, Mosaic, Pass, Pole, Problem, Projection, Scanner,
     Sweep, View,
 };
-
-fn mosaic_of(grid: &Grid, passes: &[Pass]) -> Mosaic {
-    let mut mosaic = Mosaic::new(grid, 1, 1).unwrap();
-    for pass in passes {
-        assert_eq!(mosaic.add(pass).unwrap().skipped_pixels, 0);
-    }
-    mosaic
-}
-
-/// All that a caller can read. Floats are given as bits, so that NaN equals NaN.
-fn contents(mosaic: &Mosaic) -> impl PartialEq {
-    let bits = |layer: Vec<f32>| layer.into_iter().map(f32::to_bits).collect::<Vec<_>>();
-    let floats = (bits(mosaic.brightness(0).unwrap()), bits(mosaic.view_angles().unwrap()));
-    let shares = bits(mosaic.cloud_shares().unwrap());
-    let bytes = (mosaic.source_bytes().unwrap(), mosaic.category_bytes(0, 255).unwrap());
-    (mosaic.sources().unwrap(), mosaic.categories(0).unwrap(), floats, shares, bytes)
-}
 
 fn cell_at(grid: &Grid, latitude: f64, longitude: f64) -> usize {
     let point = grid.projection.locate(latitude, longitude).unwrap().unwrap();
@@ -51,7 +37,7 @@ fn nearest_track_wins(grid: Grid) {
     for latitude in passes.iter_mut().flat_map(|pass| &mut pass.latitudes) {
         *latitude *= sign;
     }
-    let sources = mosaic_of(&grid, &passes).sources().unwrap();
+    let sources = mosaic_of(&grid, None, &passes).sources().unwrap();
     let (mut filled, mut empty) = (0, 0);
     for (ring, spoke) in (0..200).flat_map(|ring| (0..360).map(move |spoke| (ring, spoke))) {
         let (latitude, longitude) = (70.0 + f64::from(ring) / 10.0, f64::from(spoke));
@@ -75,7 +61,7 @@ fn nearest_track_wins(grid: Grid) {
 
 #[test]
 fn the_layers_agree_on_which_cells_are_empty_and_invent_no_category() {
-    let mosaic = mosaic_of(&arctic_grid(500), &[receive(0, 201), receive(5, 201)]);
+    let mosaic = mosaic_of(&arctic_grid(500), None, &[receive(0, 201), receive(5, 201)]);
     let (kelvin, categories) = (mosaic.brightness(0).unwrap(), mosaic.categories(0).unwrap());
     for (cell, source) in mosaic.sources().unwrap().into_iter().enumerate() {
         match (source, categories[cell]) {
@@ -89,27 +75,12 @@ fn the_layers_agree_on_which_cells_are_empty_and_invent_no_category() {
 }
 
 #[test]
-fn a_scan_that_is_moved_whole_is_skipped_like_one_that_is_missing() {
-    let (grid, columns) = (arctic_grid(1400), 1354);
-    let map_with = |damage: fn(f32) -> f32| {
-        let mut pass = receive(0, columns);
-        for latitude in &mut pass.latitudes[3000 * columns..3010 * columns] {
-            *latitude = damage(*latitude);
-        }
-        let mut mosaic = mosaic_of(&grid, &[]);
-        assert_eq!(mosaic.add(&pass).unwrap().skipped_pixels, 10 * columns as i64);
-        contents(&mosaic)
-    };
-    assert!(map_with(|latitude| latitude - 3.0) == map_with(|_| f32::NAN));
-}
-
-#[test]
 fn an_antarctic_pass_is_accepted_on_an_arctic_map_and_wins_nothing() {
     let mut pass = receive(0, 201);
     for latitude in &mut pass.latitudes {
         *latitude = -*latitude;
     }
-    let report = mosaic_of(&arctic_grid(200), &[]).add(&pass).unwrap();
+    let report = mosaic_of(&arctic_grid(200), None, &[]).add(&pass).unwrap();
     assert_eq!((report.covered_cells, report.won_cells), (0, 0));
 }
 
@@ -117,7 +88,7 @@ fn an_antarctic_pass_is_accepted_on_an_arctic_map_and_wins_nothing() {
 fn a_repeat_of_the_same_track_goes_to_the_newer_pass() {
     let older = receive(1, 101);
     let newer = Pass { id: 0, time: receive(2, 101).time, ..older.clone() };
-    let mosaic = mosaic_of(&arctic_grid(200), &[newer, older]);
+    let mosaic = mosaic_of(&arctic_grid(200), None, &[newer, older]);
     assert_eq!(mosaic.sources().unwrap().into_iter().flatten().max(), Some(0));
 }
 
@@ -133,7 +104,7 @@ fn times_are_compared_in_whole_microseconds() {
                 time: start + Duration::from_nanos(nanoseconds),
                 ..pass.clone()
             });
-            mosaic_of(&grid, &passes).sources().unwrap().into_iter().flatten().max()
+            mosaic_of(&grid, None, &passes).sources().unwrap().into_iter().flatten().max()
         };
         assert_eq!(winner(0, 999), Some(1));
         assert_eq!(winner(0, 1000), Some(0));
@@ -142,16 +113,19 @@ fn times_are_compared_in_whole_microseconds() {
 }
 
 #[test]
-fn threads_that_share_a_mosaic_get_the_same_map_in_any_order() {
+fn threads_that_share_a_mosaic_get_the_same_map_in_any_order_with_or_without_a_screen() {
     let grid = arctic_grid(300);
     let passes: Vec<Pass> = (0..6).map(|orbit| receive(orbit, 151)).collect();
-    let shared = std::sync::Mutex::new(mosaic_of(&grid, &[]));
-    std::thread::scope(|scope| {
-        for pass in passes.iter().rev() {
-            scope.spawn(|| shared.lock().unwrap().add(pass).unwrap());
-        }
-    });
-    assert!(contents(&shared.into_inner().unwrap()) == contents(&mosaic_of(&grid, &passes)));
+    for cloud_flag in [None, Some(CLOUD)] {
+        let shared = std::sync::Mutex::new(mosaic_of(&grid, cloud_flag, &[]));
+        std::thread::scope(|scope| {
+            for pass in passes.iter().rev() {
+                scope.spawn(|| shared.lock().unwrap().add(pass).unwrap());
+            }
+        });
+        let in_order = mosaic_of(&grid, cloud_flag, &passes);
+        assert!(contents(&shared.into_inner().unwrap()) == contents(&in_order), "{cloud_flag:?}");
+    }
 }
 
 #[test]
@@ -168,9 +142,9 @@ fn arrays_can_be_lent() {
         brightness: &[&pass.brightness[0]],
         categories: &[&pass.categories[0]],
     };
-    let mut mosaic = mosaic_of(&grid, &[]);
+    let mut mosaic = mosaic_of(&grid, None, &[]);
     mosaic_add(&mut mosaic, &lent).unwrap();
-    assert!(contents(&mosaic) == contents(&mosaic_of(&grid, &[pass])));
+    assert!(contents(&mosaic) == contents(&mosaic_of(&grid, None, &[pass])));
 }
 
 #[test]
@@ -199,7 +173,7 @@ fn mistakes_are_errors_that_leave_the_map_as_it_was() {
     assert!(Mosaic::new(&Grid { rows: 0, ..grid.clone() }, 1, 1).is_err());
     assert!(Mosaic::new(&Grid { rows: 1 << 29, columns: 1 << 29, ..grid.clone() }, 1, 1).is_err());
 
-    let mut mosaic = mosaic_of(&grid, &[receive(0, 101)]);
+    let mut mosaic = mosaic_of(&grid, None, &[receive(0, 101)]);
     let before = contents(&mosaic);
     let mut short = receive(1, 101);
     short.categories[0].pop();
@@ -227,24 +201,16 @@ fn a_screen_on_a_layer_that_the_map_lacks_is_refused() {
     }
 }
 
-fn screened_mosaic_of(grid: &Grid, passes: &[Pass]) -> Mosaic {
-    let screen = CloudScreen { layer: 0, values: vec![CLOUD] };
-    let mut mosaic = Mosaic::screened(grid, 1, 1, &screen).unwrap();
-    for pass in passes {
-        assert_eq!(mosaic.add(pass).unwrap().skipped_pixels, 0);
-    }
-    mosaic
-}
-
 #[test]
 fn after_a_screened_day_only_cells_that_no_pass_saw_clear_hold_any_cloud() {
     let grid = arctic_grid(300);
     let passes: Vec<Pass> = (0..14).map(|orbit| receive(orbit, 151)).collect();
-    let flags_alone = passes.chunks(1).map(|pass| mosaic_of(&grid, pass).categories(0).unwrap());
+    let flags_alone =
+        passes.chunks(1).map(|pass| mosaic_of(&grid, None, pass).categories(0).unwrap());
     let flags_alone: Vec<_> = flags_alone.collect();
     let read = |map: Mosaic| (map.sources().unwrap(), map.brightness(0).unwrap());
-    let (plain_sources, plain_kelvin) = read(mosaic_of(&grid, &passes));
-    let mosaic = screened_mosaic_of(&grid, &passes);
+    let (plain_sources, plain_kelvin) = read(mosaic_of(&grid, None, &passes));
+    let mosaic = mosaic_of(&grid, Some(CLOUD), &passes);
     let flags = mosaic.categories(0).unwrap();
     let (sources, kelvin) = read(mosaic);
 
@@ -261,26 +227,12 @@ fn after_a_screened_day_only_cells_that_no_pass_saw_clear_hold_any_cloud() {
 }
 
 #[test]
-fn threads_that_share_a_screened_mosaic_get_the_same_map_in_any_order() {
-    let grid = arctic_grid(300);
-    let passes: Vec<Pass> = (0..6).map(|orbit| receive(orbit, 151)).collect();
-    let shared = std::sync::Mutex::new(screened_mosaic_of(&grid, &[]));
-    std::thread::scope(|scope| {
-        for pass in passes.iter().rev() {
-            scope.spawn(|| shared.lock().unwrap().add(pass).unwrap());
-        }
-    });
-    let in_order = screened_mosaic_of(&grid, &passes);
-    assert!(contents(&shared.into_inner().unwrap()) == contents(&in_order));
-}
-
-#[test]
 fn a_layer_that_the_map_lacks_is_refused_as_bytes() {
     let read = |category_layers, layer| {
         Mosaic::new(&arctic_grid(10), 1, category_layers).unwrap().category_bytes(layer, 255)
     };
     assert_eq!(read(2, 1).unwrap(), [255; 100]);
-    let screened = screened_mosaic_of(&arctic_grid(10), &[]);
+    let screened = mosaic_of(&arctic_grid(10), Some(CLOUD), &[]);
     for refused in [screened.category_bytes(1, 255), read(1, 1), read(0, 0)] {
         assert!(refused.unwrap_err().to_string().contains("there's no such layer of categories"));
     }
@@ -306,7 +258,7 @@ fn the_legend_gives_and_orders_times_in_whole_microseconds() {
     let century = Duration::from_secs(100 * 365 * 86_400);
     for start in [UNIX_EPOCH - century, UNIX_EPOCH, UNIX_EPOCH + 100 * century] {
         let after = |nanoseconds| start + Duration::from_nanos(nanoseconds);
-        let mut mosaic = mosaic_of(&arctic_grid(224), &[]);
+        let mut mosaic = mosaic_of(&arctic_grid(224), None, &[]);
         let mut add = |id, place, nanoseconds| {
             let pass = Pass { time: after(nanoseconds), ..small_pass(id, place) };
             mosaic.add(&pass).unwrap().won_cells
@@ -324,7 +276,7 @@ fn the_legend_gives_and_orders_times_in_whole_microseconds() {
 #[test]
 fn too_many_passes_for_a_byte_is_an_error_that_leaves_the_map_as_it_was() {
     let passes: Vec<Pass> = (0..300).map(|place| small_pass(place.into(), place)).collect();
-    let mosaic = mosaic_of(&arctic_grid(224), &passes);
+    let mosaic = mosaic_of(&arctic_grid(224), None, &passes);
     let before = mosaic.sources().unwrap();
     let Err(stet::Error::Failed(refusal)) = mosaic.source_bytes() else { panic!("it was read") };
     assert_eq!(refusal.to_string(), "300 passes hold cells, but a byte can only number 255");
@@ -334,7 +286,7 @@ fn too_many_passes_for_a_byte_is_an_error_that_leaves_the_map_as_it_was() {
 #[test]
 fn threads_can_read_the_1_km_grid_as_bytes_at_once() {
     let passes = [3, 0, 4].map(|orbit| receive(orbit, 151));
-    let mosaic = screened_mosaic_of(&arctic_grid(5600), &passes);
+    let mosaic = mosaic_of(&arctic_grid(5600), Some(CLOUD), &passes);
     let (sources, flags) = (mosaic.sources().unwrap(), mosaic.categories(0).unwrap());
     let check = |fill| {
         let image = mosaic.source_bytes().unwrap();
