@@ -1,8 +1,9 @@
 // Estimates the patch of the map that each pixel saw, from where its neighbors lie.
 
+import ./bounds { is_ordinary, max_mean_step, max_step }
 import ./positions { Position, Positions, Step }
 import ./projection { Point }
-import ./reach { is_ordinary, short_step_has_short_parts }
+import ./reach { short_step_has_short_parts }
 
 // An ellipse that reaches from a pixel's center to its neighbors' across and along the track.
 pub data Footprint { center: Point, across: Step, along: Step }
@@ -34,7 +35,7 @@ pub inline fn footprint_of(positions: Positions, row: Size, column: Size) -> Foo
   // However wrong its neighbors are, a footprint stays on its own pixel and can't grow long.
   claim if result is some(found) and is_ordinary(positions.scanner.max_spacing) {
     identical(some(found.center), positions.point(row * positions.scanner.columns + column))
-      and found.is_at_most(1.002 * positions.scanner.max_spacing)
+      and found.is_at_most(max_mean_step * positions.scanner.max_spacing)
   }
 
   (columns, spacing) = (positions.scanner.columns, positions.scanner.max_spacing)
@@ -69,7 +70,7 @@ inline fn scan_of(positions: Positions, row: Size) -> Scan {
 // Returns none if either position is missing, or they can't be real neighbors.
 inline fn step(from: Position, to: Position, spacing: F64) -> Step? {
   claim if result is some(found) and is_ordinary(spacing) {
-    found.is_at_most(1.001 * spacing) and from.is_known() and to.is_known()
+    found.is_at_most(max_step * spacing) and from.is_known() and to.is_known()
   }
 
   proof short_step_has_short_parts(from.step_to(to).x, from.step_to(to).y, spacing)
@@ -79,9 +80,9 @@ inline fn step(from: Position, to: Position, spacing: F64) -> Step? {
 inline fn average(before: Step?, after: Step?) -> Step? {
   claim every meters: F64 {
     if is_ordinary(meters)
-        and before?.is_at_most(1.001 * meters) != false
-        and after?.is_at_most(1.001 * meters) != false {
-      result?.is_at_most(1.002 * meters) != false
+        and before?.is_at_most(max_step * meters) != false
+        and after?.is_at_most(max_step * meters) != false {
+      result?.is_at_most(max_mean_step * meters) != false
     }
   }
 

@@ -1,12 +1,13 @@
 // The caller's grid, and how a footprint weighs on its cells.
 
+import ./bounds { is_ordinary, max_coordinate, max_mean_step, max_spacing_in_cells }
 import ./footprint { Footprint }
 import ./own_cell {
-  blur_thickens, is_half_a_cell_away, lies_in, rim_is_beyond_own_cell, span_has_own_cell,
-  is_few_cells, weight_is_above_zero,
+  blur_thickens, lies_in, modest_step_spans_few_cells, own_center_is_within_half_a_cell,
+  rim_is_beyond_own_cell, span_has_own_cell, weight_is_above_zero,
 }
 import ./projection { Point, Projection }
-import ./reach { first_after, is_near, is_ordinary, is_short, short_span_stays_near }
+import ./reach { first_after, is_near, is_short, short_span_stays_near }
 import ./window { Window }
 
 // In meters. Latitudes that are 32-bit floats can't place a pixel much more finely than 1 m.
@@ -35,8 +36,9 @@ pub fn Grid.has(self, point: Point) -> Bool {
 }
 
 // A footprint is blurred by a circle of this radius, in cells. It's over half a cell's diagonal, so
-// a pixel that's much smaller than a cell still reaches the center of the one that it's in.
-const blur = 0.75
+// a pixel that's much smaller than a cell still reaches the center of the one that it's in. It's
+// under one cell, which is what the README allows for it.
+pub const blur = 0.75
 
 // A blurred footprint, measured in cells, with the center of the top left cell at (0, 0).
 pub type Ellipse {
@@ -108,12 +110,13 @@ pub inline fn Ellipse.weight(self, row: Size, column: Size) -> F64 {
   if depth > 0.0 { (depth * depth) * (depth * depth) } else { 0.0 }
 }
 
-// Whether the point is within 1.5 × `spacing` and one cell of this cell's center, on both axes.
+// Whether the point is near this cell's center on both axes, as the README defines it.
 pub spec fn Grid.is_near(self, row: Int, column: Int, point: Point, spacing: F64) -> Bool {
   is_near(point.x - @left, column, @cell_size, spacing)
     and is_near(@top - point.y, row, @cell_size, spacing)
 }
 
+// A footprint only spans cells that are near it. reach.stet has the steps, for one axis.
 pub proof fn small_footprint_stays_near(
   grid: Grid,
   footprint: Footprint,
@@ -123,8 +126,8 @@ pub proof fn small_footprint_stays_near(
 ) {
   spec ellipse = grid.ellipse(footprint)
 
-  require is_ordinary(spacing), footprint.is_at_most(1.002 * spacing)
-  require footprint.center.x.abs() <= 4e38, footprint.center.y.abs() <= 4e38
+  require is_ordinary(spacing), footprint.is_at_most(max_mean_step * spacing)
+  require footprint.center.x.abs() <= max_coordinate, footprint.center.y.abs() <= max_coordinate
   require grid.window().has(row, column), ellipse.spans(row, column)
 
   claim grid.is_near(row, column, footprint.center, spacing)
@@ -137,10 +140,12 @@ pub proof fn small_footprint_stays_near(
   short_span_stays_near(y, ellipse.half_height, row, grid.cell_size, spacing)
 }
 
+// Whether the point lies in this cell, or on its edge.
 pub spec fn Grid.holds(self, row: Int, column: Int, point: Point) -> Bool {
   lies_in(point.x - @left, column, @cell_size) and lies_in(@top - point.y, row, @cell_size)
 }
 
+// A footprint has weight in the cell that it lies in. own_cell.stet has the steps.
 pub proof fn footprint_reaches_own_cell(
   grid: Grid,
   footprint: Footprint,
@@ -150,21 +155,21 @@ pub proof fn footprint_reaches_own_cell(
 ) {
   spec ellipse = grid.ellipse(footprint)
 
-  require is_ordinary(spacing), spacing <= 800.0 * grid.cell_size
-  require footprint.is_at_most(1.002 * spacing)
-  require footprint.center.x.abs() <= 4e38, footprint.center.y.abs() <= 4e38
+  require is_ordinary(spacing), spacing <= max_spacing_in_cells * grid.cell_size
+  require footprint.is_at_most(max_mean_step * spacing)
+  require footprint.center.x.abs() <= max_coordinate, footprint.center.y.abs() <= max_coordinate
   require grid.window().has(row, column), grid.holds(row, column, footprint.center)
 
   claim ellipse.spans(row, column)
   claim ellipse.weight(row, column) > 0.0
 
-  is_half_a_cell_away(footprint.center.x - grid.left, F64(column), grid.cell_size)
-  is_half_a_cell_away(grid.top - footprint.center.y, F64(row), grid.cell_size)
+  own_center_is_within_half_a_cell(footprint.center.x - grid.left, F64(column), grid.cell_size)
+  own_center_is_within_half_a_cell(grid.top - footprint.center.y, F64(row), grid.cell_size)
 
-  is_few_cells(footprint.across.x, spacing, grid.cell_size)
-  is_few_cells(footprint.across.y, spacing, grid.cell_size)
-  is_few_cells(footprint.along.x, spacing, grid.cell_size)
-  is_few_cells(footprint.along.y, spacing, grid.cell_size)
+  modest_step_spans_few_cells(footprint.across.x, spacing, grid.cell_size)
+  modest_step_spans_few_cells(footprint.across.y, spacing, grid.cell_size)
+  modest_step_spans_few_cells(footprint.along.x, spacing, grid.cell_size)
+  modest_step_spans_few_cells(footprint.along.y, spacing, grid.cell_size)
   per_meter = 1.0 / grid.cell_size
   (a, b) = (footprint.across.x * per_meter, footprint.along.x * per_meter)
   (c, d) = (-footprint.across.y * per_meter, -footprint.along.y * per_meter)

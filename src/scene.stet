@@ -1,11 +1,11 @@
 // A pass laid on a grid. Its `weight` says what each pixel means to each cell, with no tiles or
 // order of work, and the claims about resampling are stated in those terms.
 
+import ./bounds { is_ordinary, max_spacing_in_cells }
 import ./grid { Ellipse, Grid, footprint_reaches_own_cell, small_footprint_stays_near }
 import ./pass { Angle, Pass, beyond_horizon }
 import ./positions { Positions, place_of }
 import ./projection { Point }
-import ./reach { is_ordinary }
 import ./screen { Screen, screen_fits }
 import ./swath { Swath }
 import ./window { Window }
@@ -198,9 +198,9 @@ pub spec fn Scene.is_near(self, pixel: Int, cell: Int) -> Bool {
     and @grid.is_near(cells.row_of(cell), cells.column_of(cell), point, @pass.scanner.max_spacing)
 }
 
-// A footprint that's longer still could be too thin, for its length, to survive rounding.
+// Whether `max_spacing` is few enough cells for the proof that a pixel reaches its own.
 pub spec fn Scene.has_modest_pixels(self) -> Bool {
-  @pass.scanner.max_spacing <= 800.0 * @grid.cell_size
+  @pass.scanner.max_spacing <= max_spacing_in_cells * @grid.cell_size
 }
 
 // Whether the pixel isn't skipped, and its latitude and longitude lie in the cell.
