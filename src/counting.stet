@@ -2,11 +2,11 @@
 // rectangle whether it counts.
 
 import ./tiling { Tiling }
-import ./window { Window }
+import ./window { Window, max_area }
 
 // The same as `sum`, which the prover can't keep from overflowing on the way to its total.
 pub fn add_up(counts: [Size]) -> Int {
-  proved require counts.sum() <= 1 << 48
+  proved require counts.sum() <= max_area
 
   claim never panics
   claim result == counts.sum()
@@ -46,7 +46,7 @@ pub proof fn count_steps(whole: Window, marks: [Bool], part: Window, row: Size, 
   require part.is_inside(whole),
     part.has(row, column),
     marks.size == whole.area(),
-    whole.area() <= 1 << 48
+    whole.area() <= max_area
 
   claim count_before(whole, marks, part, row, column + 1)
     == count_before(whole, marks, part, row, column) + Int(marks[whole.index(row, column)])

@@ -8,7 +8,7 @@ import ./own_cell {
 }
 import ./projection { Point, Projection }
 import ./reach { first_after, is_near, is_short, short_span_stays_near }
-import ./window { Window }
+import ./window { Window, max_area }
 
 // In meters. Latitudes that are 32-bit floats can't place a pixel much more finely than 1 m.
 pub type CellSize = F64 where 1.0 <= it <= 1e9
@@ -23,7 +23,7 @@ pub data Grid {
   cell_size: CellSize,
   columns: Size where 1 <= it <= 1_000_000_000,
   rows: Size where 1 <= it <= 1_000_000_000,
-} where columns <= (1 << 48) / rows, "the grid has too many cells"
+} where columns <= max_area / rows, "the grid has too many cells"
 
 pub fn Grid.cell_count(self) -> Size { @columns * @rows }
 

@@ -1,10 +1,10 @@
 // Cuts a rectangle of pixels or cells into squares, so that each is in exactly one.
 
-import ./window { Window }
+import ./window { Window, max_area }
 
 // The squares are numbered row after row. Those at the right and the bottom may be smaller.
 pub data Tiling { columns: Size where it >= 1, rows: Size, side: Size where it >= 1 }
-  where columns * rows <= 1 << 48
+  where columns * rows <= max_area
 
 pub fn Tiling.across(self) -> Size { @columns.ceil_div(@side) }
 

@@ -1,5 +1,9 @@
 // A rectangle of cells or pixels, and how they're numbered in it.
 
+// The most items that a list can hold in Stet. So no pass has more pixels, no grid may have more
+// cells, and an index or a count of either fits in an Int with room to spare.
+pub const max_area = 1 << 48
+
 // From `left` and `top`, up to but not including `right` and `bottom`.
 pub data Window { left: Size, top: Size, right: Size, bottom: Size }
 
@@ -35,7 +39,7 @@ pub fn Window.union(self, other: Window) -> Window {
 
 // Numbers the window's places from 0, row after row. `row_of` and `column_of` undo that.
 pub inline fn Window.index(self, row: Size, column: Size) -> Int {
-  proved require @has(row, column), @area() <= 1 << 48
+  proved require @has(row, column), @area() <= max_area
 
   claim never panics
   claim 0 <= result < @area()
