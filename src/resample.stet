@@ -5,10 +5,10 @@
 import parallel
 import ./counting { add_up, count_before, count_ends, count_in, count_steps, squares_add_up }
 import ./coverage { Coverage, Patch, are_right }
-import ./means { max_tile_side }
 import ./pass { Pass }
 import ./scene { Scene }
 import ./sums { Sums }
+import ./tile { is_tile, max_tile_side }
 import ./tiling { Tiling }
 import ./window { Window }
 
@@ -84,8 +84,8 @@ spec fn has_all_reaching(found: [Size], blocks: [Block], scene: Scene, tile: Win
 
 fn resample_tile(scene: Scene, tile: Window, blocks: [Block], reaching: [Size]) -> Patch {
   spec grid = scene.grid.window()
-  proved require not tile.is_empty(), tile.is_inside(grid), is_survey(blocks, scene)
-  proved require has_all_reaching(reaching, blocks, scene, tile), tile.fits_in_square(max_tile_side)
+  proved require is_tile(tile), tile.is_inside(grid), is_survey(blocks, scene)
+  proved require has_all_reaching(reaching, blocks, scene, tile)
 
   claim never panics
   claim result.is_right(scene) and result.fills(tile, scene)

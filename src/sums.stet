@@ -4,39 +4,40 @@ import ./cloud_sums { CloudSums }
 import ./counting { count_before, count_ends, count_steps }
 import ./coverage { Cloud, Hit, Patch, is_right_brightness }
 import ./grid { Ellipse }
-import ./means { Means, max_tile_side }
+import ./means { Means }
 import ./scene { Scene }
+import ./tile { is_tile, slot_count }
 import ./window { Window }
 
 data Heaviest { weight: F64 = 0.0, pixel: Size = 0 }
 
-// What a tile's cells have received so far. A slot is a cell's index in the tile.
+// What a tile's cells have received so far.
 pub type Sums {
-  pub readonly cells: Window,
+  pub readonly tile: Window,
   heaviest: List<Heaviest>,
   means: Means,
   // None without a screen.
   cloud: CloudSums?,
 }
-  claim not @cells.is_empty()
-  claim @heaviest.size == @cells.area() and @means.cells == @cells and @means.with_cloud
-  claim if @cloud is some(cloud) { cloud.cells() == @cells }
+  claim not @tile.is_empty()
+  claim @heaviest.size == @tile.area() and @means.tile == @tile and @means.with_cloud
+  claim if @cloud is some(cloud) { cloud.tile() == @tile }
 
 // Whether all that the slots hold came from pixels that reach them.
 pub spec fn Sums.is_from(self, scene: Scene) -> Bool {
-  @cells.is_inside(scene.grid.window())
+  @tile.is_inside(scene.grid.window())
     and @means.is_from(scene)
     and @cloud?.is_from(scene) != false
     and (@cloud is none) == (scene.screen is none)
     and every slot, heaviest in @heaviest {
-      cell = scene.cell_of(@cells, slot)
+      cell = scene.cell_of(@tile, slot)
       heaviest.weight == 0.0 or heaviest.weight == scene.weight(heaviest.pixel, cell)
     }
 }
 
 // Whether the slot has taken account of the pixel.
 spec fn Sums.counts(self, scene: Scene, pixel: Int, slot: Int) -> Bool {
-  cell = scene.cell_of(@cells, slot)
+  cell = scene.cell_of(@tile, slot)
   0 <= slot < @heaviest.size
     and @heaviest[slot].weight >= scene.weight(pixel, cell)
     and @means.counts(scene, pixel, slot)
@@ -47,22 +48,20 @@ pub spec fn Sums.has_added(self, scene: Scene, pixel: Int) -> Bool {
   every slot in 0..@heaviest.size { @counts(scene, pixel, slot) }
 }
 
-pub fn Sums.new(scene: Scene, cells: Window) -> Sums {
-  proved require not cells.is_empty(), cells.is_inside(scene.grid.window())
-  proved require cells.fits_in_square(max_tile_side)
+pub fn Sums.new(scene: Scene, tile: Window) -> Sums {
+  proved require is_tile(tile), tile.is_inside(scene.grid.window())
 
   claim never panics
-  claim result.cells == cells and result.is_from(scene)
+  claim result.tile == tile and result.is_from(scene)
   claim every pixel in 0..scene.pixel_count() {
-    if scene.stays_out(pixel, cells) { result.has_added(scene, pixel) }
+    if scene.stays_out(pixel, tile) { result.has_added(scene, pixel) }
   }
 
-  count = (cells.right - cells.left) * (cells.bottom - cells.top)
   Sums {
-    cells,
-    heaviest: List.filled(count, Heaviest {}),
-    means: Means.new(scene, cells, with_cloud: true),
-    cloud: if scene.screen is none { none } else { CloudSums.new(scene, cells) },
+    tile,
+    heaviest: List.filled(slot_count(tile), Heaviest {}),
+    means: Means.new(scene, tile, with_cloud: true),
+    cloud: if scene.screen is none { none } else { CloudSums.new(scene, tile) },
   }
 }
 
@@ -70,7 +69,7 @@ pub fn Sums.add_block(edit self, scene: Scene, pixels: Window) {
   proved require @is_from(scene), pixels.is_inside(scene.pass.window())
 
   claim never panics
-  claim @cells == old @cells and @is_from(scene)
+  claim @tile == old @tile and @is_from(scene)
   claim every pixel in 0..scene.pixel_count() {
     if (old self).has_added(scene, pixel) or scene.pass.window().is_in(pixel, pixels) {
       @has_added(scene, pixel)
@@ -111,24 +110,24 @@ inline fn Sums.add_pixel(
   proved require @is_from(scene), identical(scene.placed(pixel), some(ellipse))
 
   claim never panics
-  claim @cells == old @cells and @is_from(scene)
+  claim @tile == old @tile and @is_from(scene)
   claim @has_added(scene, pixel)
   claim every other in 0..scene.pixel_count() {
     if (old self).has_added(scene, other) { @has_added(scene, other) }
   }
 
-  window = ellipse.window(@cells)
+  window = ellipse.window(@tile)
   for row in window.top..window.bottom {
-    invariant @cells == old @cells and @is_from(scene)
+    invariant @tile == old @tile and @is_from(scene)
 
     for column in window.left..window.right {
       invariant every slot in 0..@heaviest.size {
-        if @cells.is_before(slot, row, column) or not @cells.is_in(slot, window) {
+        if @tile.is_before(slot, row, column) or not @tile.is_in(slot, window) {
           @counts(scene, pixel, slot)
         }
       }
 
-      @add_weight(scene, pixel, @cells.index(row, column), ellipse.weight(row, column), is_screened)
+      @add_weight(scene, pixel, @tile.index(row, column), ellipse.weight(row, column), is_screened)
     }
   }
 }
@@ -143,10 +142,10 @@ inline fn Sums.add_weight(
 ) {
   proved require is_screened == (scene.screen is not none)
   proved require @is_from(scene), slot < @heaviest.size
-  proved require weight == scene.weight(pixel, scene.cell_of(@cells, slot))
+  proved require weight == scene.weight(pixel, scene.cell_of(@tile, slot))
 
   claim never panics
-  claim @cells == old @cells and @is_from(scene)
+  claim @tile == old @tile and @is_from(scene)
   claim @counts(scene, pixel, slot)
   claim every other in 0..scene.pixel_count() {
     every at in 0..@heaviest.size {
@@ -166,34 +165,34 @@ pub fn Sums.into_patch(self, scene: Scene) -> Patch {
   proved require every pixel in 0..scene.pixel_count() { @has_added(scene, pixel) }
 
   claim never panics
-  claim result.is_right(scene) and result.fills(@cells, scene)
+  claim result.is_right(scene) and result.fills(@tile, scene)
 
   grid = scene.grid.window()
   spec reached = scene.reached_cells()
-  proof count_ends(grid, reached, @cells)
+  proof count_ends(grid, reached, @tile)
   var patch = Patch.empty(scene.pass.brightness.size)
-  for row in @cells.top..@cells.bottom {
+  for row in @tile.top..@tile.bottom {
     invariant patch.is_right(scene) and patch.has_no_repeats()
-    invariant patch.hits.size == count_before(grid, reached, @cells, row, @cells.left)
+    invariant patch.hits.size == count_before(grid, reached, @tile, row, @tile.left)
 
-    for column in @cells.left..@cells.right {
-      invariant patch.hits.size == count_before(grid, reached, @cells, row, column)
+    for column in @tile.left..@tile.right {
+      invariant patch.hits.size == count_before(grid, reached, @tile, row, column)
       invariant every hit in patch.hits {
-        grid.is_in(hit.cell, @cells) and grid.is_before(hit.cell, row, column)
+        grid.is_in(hit.cell, @tile) and grid.is_before(hit.cell, row, column)
       }
 
       invariant every cell in 0..grid.area() {
-        if grid.is_in(cell, @cells)
+        if grid.is_in(cell, @tile)
             and grid.is_before(cell, row, column)
             and scene.is_reached(cell) {
           patch.covers(cell)
         }
       }
 
-      (slot, cell) = (@cells.index(row, column), grid.index(row, column))
-      prove cell == scene.cell_of(@cells, slot)
+      (slot, cell) = (@tile.index(row, column), grid.index(row, column))
+      prove cell == scene.cell_of(@tile, slot)
       prove reached[cell] == (@heaviest[slot].weight != 0.0)
-      proof count_steps(grid, reached, @cells, row, column)
+      proof count_steps(grid, reached, @tile, row, column)
       if @heaviest[slot].weight == 0.0 { continue }
 
       @add_hit(edit patch, scene, slot, cell)
@@ -206,7 +205,7 @@ pub fn Sums.into_patch(self, scene: Scene) -> Patch {
 inline fn Sums.add_hit(self, edit patch: Patch, scene: Scene, slot: Size, cell: Size) {
   proved require @is_from(scene), patch.is_right(scene)
   proved require slot < @heaviest.size,
-    cell == scene.cell_of(@cells, slot),
+    cell == scene.cell_of(@tile, slot),
     @heaviest[slot].weight != 0.0
   proved require every pixel in 0..scene.pixel_count() { @counts(scene, pixel, slot) }
 
