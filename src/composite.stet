@@ -226,7 +226,7 @@ pub spec fn Composite.shows(self, cell: Int, scene: Scene) -> Bool {
 pub spec fn Composite.fits(self, pass: Pass, patch: Patch) -> Bool {
   pass.categories.size == @category_layers()
     and patch.brightness.size == @brightness_layers()
-    and (@is_screened() or patch.clouds.is_empty())
+    and (@is_screened() or patch.clouds is none)
     and (every values in patch.brightness { values.size == patch.hits.size })
     and every hit in patch.hits {
       hit.cell < @cell_count() and every flags in pass.categories { hit.pixel < flags.size }

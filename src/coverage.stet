@@ -14,14 +14,29 @@ pub data Cloud { is_cloudy: Bool, share: F32 }
 
 pub const no_cloud = Cloud { is_cloudy: false, share: 0.0 }
 
-// Some of the covered cells. Each layer of brightness has a value for each hit. So does `clouds`
-// under a screen, and otherwise it's empty.
-pub data Patch { hits: List<Hit>, brightness: List<List<F32>>, clouds: List<Cloud> = [] }
+// The covered cells of one tile. Each layer of brightness has a value for each hit, and so does
+// `clouds`.
+pub data Patch {
+  hits: List<Hit>,
+  brightness: List<List<F32>>,
+  // None without a screen.
+  clouds: List<Cloud>? = none,
+}
 
-pub fn Patch.cloud(self, at: Int) -> Cloud { @clouds.get(at) else no_cloud }
+pub fn Patch.empty(scene: Scene) -> Patch {
+  Patch {
+    hits: [],
+    brightness: List.filled(scene.pass.brightness.size, List<F32>()),
+    clouds: if scene.screen is none { none } else { List<Cloud>() },
+  }
+}
+
+pub fn Patch.cloud(self, at: Int) -> Cloud { @clouds?.get(at) else no_cloud }
 
 // Of the pixels that have a reading, those without a footprint or an angle are skipped.
 pub data Coverage { patches: List<Patch>, placed_pixels: Int, skipped_pixels: Int }
+
+// The rest of this file is for proofs.
 
 pub spec fn Hit.is_right(self, scene: Scene, cloud: Cloud) -> Bool {
   @cell < scene.grid.cell_count()
@@ -65,17 +80,14 @@ pub spec fn is_right_brightness(
 
 pub spec fn Patch.is_right(self, scene: Scene) -> Bool {
   (every at, hit in @hits { hit.is_right(scene, @cloud(at)) })
-    and @clouds.size == (if scene.screen is none { 0 } else { @hits.size })
+    and (@clouds is none) == (scene.screen is none)
+    and (if @clouds is some(clouds) { clouds.size == @hits.size } else { true })
     and @brightness.size == scene.pass.brightness.size
     and every layer, values in @brightness {
       values.size == @hits.size and every at, value in values {
         is_right_brightness(value, scene, layer, @hits[at].cell, @cloud(at).is_cloudy)
       }
     }
-}
-
-pub fn Patch.empty(layers: Size) -> Patch {
-  Patch { hits: [], brightness: List.filled(layers, List<F32>()) }
 }
 
 pub spec fn Patch.covers(self, cell: Int) -> Bool {

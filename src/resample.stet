@@ -99,7 +99,7 @@ fn resample_tile(scene: Scene, tile: Window, blocks: [Block], reaching: [Size]) 
     // So this tile adds nothing to the count of covered cells.
     prove count_in(grid, scene.reached_cells(), tile) == 0
 
-    return Patch.empty(scene.pass.brightness.size)
+    return Patch.empty(scene)
   }
 
   var sums = Sums.new(scene, tile)

@@ -1,4 +1,10 @@
-// Adds up the pixels that reach the cells of one tile.
+// Adds up the pixels that reach the cells of one tile, and turns the totals into a Patch. Each slot
+// keeps its heaviest pixel, and the Means of all its pixels. Under a screen it has CloudSums too:
+// the Means of just the clear pixels, and the cloudy ones' Share of the weight. `add_hit` chooses
+// between the two Means.
+//
+// Each kind of sums is proved in the same two terms. `is_from` says that it holds nothing it
+// shouldn't, and `counts` that it hasn't left a pixel out. Together they make the Patch right.
 
 import ./cloud_sums { CloudSums }
 import ./counting { count_before, count_ends, count_steps }
@@ -17,18 +23,18 @@ pub type Sums {
   heaviest: List<Heaviest>,
   means: Means,
   // None without a screen.
-  cloud: CloudSums?,
+  cloud_sums: CloudSums?,
 }
   claim not @tile.is_empty()
   claim @heaviest.size == @tile.area() and @means.tile == @tile and @means.with_cloud
-  claim if @cloud is some(cloud) { cloud.tile() == @tile }
+  claim if @cloud_sums is some(sums) { sums.tile() == @tile }
 
 // Whether all that the slots hold came from pixels that reach them.
 pub spec fn Sums.is_from(self, scene: Scene) -> Bool {
   @tile.is_inside(scene.grid.window())
     and @means.is_from(scene)
-    and @cloud?.is_from(scene) != false
-    and (@cloud is none) == (scene.screen is none)
+    and @cloud_sums?.is_from(scene) != false
+    and (@cloud_sums is none) == (scene.screen is none)
     and every slot, heaviest in @heaviest {
       cell = scene.cell_of(@tile, slot)
       heaviest.weight == 0.0 or heaviest.weight == scene.weight(heaviest.pixel, cell)
@@ -41,7 +47,7 @@ spec fn Sums.counts(self, scene: Scene, pixel: Int, slot: Int) -> Bool {
   0 <= slot < @heaviest.size
     and @heaviest[slot].weight >= scene.weight(pixel, cell)
     and @means.counts(scene, pixel, slot)
-    and @cloud?.counts(scene, pixel, slot) != false
+    and @cloud_sums?.counts(scene, pixel, slot) != false
 }
 
 pub spec fn Sums.has_added(self, scene: Scene, pixel: Int) -> Bool {
@@ -61,10 +67,11 @@ pub fn Sums.new(scene: Scene, tile: Window) -> Sums {
     tile,
     heaviest: List.filled(slot_count(tile), Heaviest {}),
     means: Means.new(scene, tile, with_cloud: true),
-    cloud: if scene.screen is none { none } else { CloudSums.new(scene, tile) },
+    cloud_sums: if scene.screen is none { none } else { CloudSums.new(scene, tile) },
   }
 }
 
+// Adds each placed pixel in this window of the pass to the slots that it reaches.
 pub fn Sums.add_block(edit self, scene: Scene, pixels: Window) {
   proved require @is_from(scene), pixels.is_inside(scene.pass.window())
 
@@ -157,9 +164,10 @@ inline fn Sums.add_weight(
 
   if weight > @heaviest[slot].weight { @heaviest[slot] = Heaviest { weight, pixel } }
   @means.add(scene, pixel, slot, weight)
-  if is_screened and edit @cloud is some(cloud) { cloud.add(scene, pixel, slot, weight) }
+  if is_screened and edit @cloud_sums is some(sums) { sums.add(scene, pixel, slot, weight) }
 }
 
+// The patch has a hit for each slot that any pixel reached.
 pub fn Sums.into_patch(self, scene: Scene) -> Patch {
   proved require @is_from(scene)
   proved require every pixel in 0..scene.pixel_count() { @has_added(scene, pixel) }
@@ -170,7 +178,7 @@ pub fn Sums.into_patch(self, scene: Scene) -> Patch {
   grid = scene.grid.window()
   spec reached = scene.reached_cells()
   proof count_ends(grid, reached, @tile)
-  var patch = Patch.empty(scene.pass.brightness.size)
+  var patch = Patch.empty(scene)
   for row in @tile.top..@tile.bottom {
     invariant patch.is_right(scene) and patch.has_no_repeats()
     invariant patch.hits.size == count_before(grid, reached, @tile, row, @tile.left)
@@ -217,11 +225,11 @@ inline fn Sums.add_hit(self, edit patch: Patch, scene: Scene, slot: Size, cell: 
   patch.hits.push(Hit { cell, pixel, angle: scene.angle(pixel) })
 
   is_cloudy = scene.is_cloudy(pixel)
-  if @cloud is some(cloud) {
-    patch.clouds.push(Cloud { is_cloudy, share: cloud.share(scene, slot) })
+  if @cloud_sums is some(sums) and edit patch.clouds is some(clouds) {
+    clouds.push(Cloud { is_cloudy, share: sums.share(scene, slot) })
   }
 
-  means = if @cloud is some(cloud) and not is_cloudy { cloud.clear_means } else { @means }
+  means = if @cloud_sums is some(sums) and not is_cloudy { sums.clear_means } else { @means }
   for layer, edit values in patch.brightness {
     value = means.value(scene, slot, layer)
     prove is_right_brightness(value, scene, layer, cell, is_cloudy)
