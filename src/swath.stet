@@ -21,7 +21,7 @@ pub fn Swath.new(take positions: Positions) -> Swath {
   Swath { positions, suspect_scans }
 }
 
-// NOTES.md's rule for which pixels have a footprint.
+// The rules about positions that NOTES.md gives under "Skipped pixels".
 spec fn Swath.is_believable(self, row: Int, column: Int) -> Bool {
   scan = row / @positions.scanner.rows_per_scan
   has_close_neighbors(@positions, row, column)

@@ -1,9 +1,9 @@
 // Finds scans whose positions are wrong together. Such a scan has close neighbors within itself, so
 // only the scans around it can give it away.
 //
-// Each of NOTES.md's rules about them is here twice: as a spec function whose name ends in
-// `_by_rule`, and below that as the code that's checked against it. The two are kept apart, so that
-// one slip can't change both.
+// NOTES.md gives the rules, under "Skipped pixels". Each is here twice: as a spec function whose
+// name ends in `_by_rule`, and below that as the code that's checked against it. The two are kept
+// apart, so that one slip can't change both.
 
 import ./positions { Positions }
 

@@ -24,7 +24,7 @@ test "a real scan is kept between two whose positions are filled with one value"
   expect swath.size_at(row, 0) == if row / 2 == 1 { (10.0, 10.0) } else { none }
 }
 
-// These are the limits that rule 4 of NOTES.md gives.
+// These are the limits that README.md gives, under "Gaps and wrong positions".
 test "wrong scans are believed if they're close, at an end of the pass, or several in a row" {
   expect placed_scans([0.0, 20.0, 259.0, 60.0, 80.0]).all(is_placed => is_placed)
   expect placed_scans([5000.0, 20.0, 40.0, 60.0, 5080.0]).all(is_placed => is_placed)

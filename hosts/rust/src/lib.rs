@@ -5,6 +5,11 @@ pub mod satellite;
 
 use stet_swaths::{Grid, Method, Pole, Projection, WGS84};
 
+/// Has `cargo test` compile and run the README's samples.
+#[cfg(doctest)]
+#[doc = include_str!("../../../README.md")]
+struct Readme;
+
 /// NSIDC's Arctic map (EPSG:3413), 5,600 km square around the pole, with `side` cells each way.
 pub fn arctic_grid(side: usize) -> Grid {
     Grid {
