@@ -41,7 +41,6 @@ pub fn Scene.place(self, pixel: Size) -> Point? {
 
   claim identical(result, place_of(@pass, @grid.projection, pixel))
 
-  proof unfold @swath.positions.places(@pass, @grid.projection)
   @swath.positions.point(pixel)
 }
 
