@@ -3,8 +3,8 @@
 part src/refusal
 
 import ./src/composite {
-  Composite, SourceBytes, TooManySources, clear_looks_are_kept, same_looks_give_the_same_image,
-  too_many_passes, won_cells_show_the_scene,
+  Composite, SourceBytes, TooManySources, clear_looks_are_kept, reached_cells_are_filled,
+  same_looks_give_the_same_image, too_many_passes, won_cells_show_the_scene,
 }
 import ./src/counting { add_up }
 import ./src/coverage { Coverage }
@@ -191,6 +191,7 @@ export fn Mosaic.add(edit self, pass: Pass) -> Report fails Problem {
     won_cells_show_the_scene(@composite, old @composite, scene, coverage.patches)
     pixels_reach_where_they_lie(scene)
     clear_looks_are_kept(@composite, old @composite, scene, coverage.patches)
+    reached_cells_are_filled(@composite, scene, coverage.patches)
   }
 
   Report {

@@ -392,6 +392,15 @@ pub proof fn won_cells_show_the_scene(
   }
 }
 
+pub proof fn reached_cells_are_filled(after: Composite, scene: Scene, patches: [Patch]) {
+  require after.misses_nothing(scene.pass, patches)
+  require are_right(patches, scene), after.cell_count() == scene.grid.cell_count()
+
+  claim every cell in 0..after.cell_count() {
+    if scene.is_reached(cell) { after.look(cell) is not none }
+  }
+}
+
 pub proof fn clear_looks_are_kept(
   after: Composite,
   before: Composite,
